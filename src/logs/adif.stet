@@ -1,0 +1,163 @@
+// Reads a log in ADIF, where a field is written <NAME:LENGTH>value and a record ends with <EOR>.
+pub module
+
+import time
+import unicode
+import ./band { Band }
+import ./entry { Entry }
+
+// The fields that the rules need. All others are skipped.
+pub table Field | tag: Str {
+  call          | "CALL"
+  date          | "QSO_DATE"
+  time_on       | "TIME_ON"
+  band          | "BAND"
+  frequency     | "FREQ"
+  mode          | "MODE"
+}
+
+// Why a record couldn't be read.
+pub type Fault = missing(Field) | invalid(Field) | repeated(Field) | unfinished
+
+pub fn Fault.describe(self) -> Text {
+  match self {
+    :missing(field) => "has no {field.tag}"
+    :invalid(field) => "has an invalid {field.tag}"
+    :repeated(field) => "has more than one {field.tag}"
+    :unfinished => "is unfinished"
+  }
+}
+
+pub data BadRecord { number: Int, fault: Fault }
+
+// Every record of a file is in one of these lists, in the file's order.
+pub data Parsed {
+  entries: List<Entry> = [],
+  bad_records: List<BadRecord> = [],
+  is_adif: Bool = false,  // whether the file has the end of a header or of a record
+}
+
+pub fn Parsed.is_cut_short(self) -> Bool uses nothing { @bad_records.last()?.fault == :unfinished }
+
+pub fn parse(bytes: [u8]) -> Parsed uses nothing {
+  var parsed = Parsed {}, record = Record {}, at = 0
+  while next_token(bytes, edit at) is some(token) {
+    match token {
+      :field(name, value) => record.add(name, value)
+      :cut_short => record.is_begun = true
+      :end_of_header => {
+        parsed.is_adif = true
+        record = Record {}
+      }
+      :end_of_record => {
+        parsed.is_adif = true
+        if record.is_begun { parsed.add(record) }
+        record = Record {}
+      }
+    }
+  }
+
+  if record.is_begun { parsed.reject(:unfinished) }
+  parsed
+}
+
+fn Parsed.add(edit self, record: Record) {
+  entry = record.entry() catch fault { return @reject(fault) }
+  @entries.push(entry)
+}
+
+fn Parsed.reject(edit self, fault: Fault) {
+  @bad_records.push(BadRecord { number: @entries.size + @bad_records.size + 1, fault })
+}
+
+type Token = field(name: [u8], value: [u8]) | end_of_header | end_of_record | cut_short
+
+// Returns the next token and moves `at` past it. Any other text is a comment.
+fn next_token(bytes: [u8], edit at: Int) -> Token? {
+  loop {
+    at += try bytes[at..].find('<')
+    close = bytes[at..].find('>') else {
+      at = bytes.size
+      return :cut_short
+    }
+
+    // A comment may have a < of its own before the tag's.
+    (_, tag) = bytes[at..at + close].cut_last('<')
+    (name, details) = (tag else panic("the slice begins with <")).cut(':')
+    at += close + 1
+
+    if name.equals_no_case_ascii("EOR") { return :end_of_record }
+    if name.equals_no_case_ascii("EOH") { return :end_of_header }
+
+    // The length may be followed by a type, as in <QSO_DATE:8:D>.
+    (digits, _) = (details else continue).cut(':')
+    length = digits.parse_digits(10) else continue
+    if length > bytes.size - at {
+      at = bytes.size
+      return :cut_short
+    }
+
+    at += length
+    return :field(name, bytes[at - length..at])
+  }
+}
+
+// The fields that have been read since the last <EOR>.
+type Record {
+  values: Map<Field, List<u8>> = Map(),
+  is_begun: Bool = false,
+  // Two different values mean that an <EOR> was lost, and that one contact would hide another.
+  repeated: Field? = none,
+}
+
+fn Record.add(edit self, name: [u8], value: [u8]) {
+  @is_begun = true
+  field = Field.all.first_where(each => name.equals_no_case_ascii(each.tag)) else return
+  if @values.get(field) is some(earlier) and earlier != value { @repeated = field }
+  @values[field] = copy value
+}
+
+// Returns none if the field is absent or blank.
+fn Record.optional(self, field: Field) -> Str? {
+  value = try @values.get(field)
+  text = unicode.trim(value.utf8() else fail Fault.invalid(field))
+  if text.is_empty() { none } else { text }
+}
+
+fn Record.required(self, field: Field) -> Str { @optional(field) else fail Fault.missing(field) }
+
+fn Record.entry(self) -> Entry {
+  if @repeated is some(field) { fail Fault.repeated(field) }
+
+  call = @required(:call)
+  date = parse_date(@required(:date)) else fail Fault.invalid(:date)
+  time_on = parse_time(@required(:time_on)) else fail Fault.invalid(:time_on)
+  Entry.new(date.at(time_on), call, @band(), @required(:mode))
+}
+
+fn Record.band(self) -> Band {
+  if @optional(:band) is some(label) {
+    return Band.from_label(label) else fail Fault.invalid(:band)
+  }
+
+  frequency = @optional(:frequency) else fail Fault.missing(:band)
+  mhz = frequency.to_float() else fail Fault.invalid(:frequency)
+  Band.from_mhz(mhz) else fail Fault.invalid(:frequency)
+}
+
+// Reads YYYYMMDD.
+fn parse_date(text: Str) -> time.Date? {
+  if text.size != 8 { return none }
+  digits = try text.parse_digits(10)
+  time.Date.of(digits / 10_000, digits / 100 % 100, digits % 100)
+}
+
+// Reads HHMMSS or HHMM.
+fn parse_time(text: Str) -> time.TimeOfDay? {
+  digits = try text.parse_digits(10)
+  match text.size {
+    4 => time.TimeOfDay.of(digits / 100, digits % 100, 0)
+    6 => time.TimeOfDay.of(digits / 10_000, digits / 100 % 100, digits % 100)
+    else => none
+  }
+}

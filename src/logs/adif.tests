@@ -1,0 +1,66 @@
+fn at(text: Str) -> Moment { time.parse(text) else panic("a test's time is invalid") }
+
+const first = "<CALL:5>K1ABC <QSO_DATE:8>20270109 <TIME_ON:4>1200 <BAND:3>20m <MODE:2>CW <EOR>\n"
+const second = "<CALL:4>G4XY <QSO_DATE:8>20270109 <TIME_ON:6>235959 <BAND:3>40m <MODE:3>SSB <EOR>\n"
+
+test "reads the records after a header" {
+  parsed = parse("Made by <someone>, 1 < 2\n<ADIF_VER:5>3.1.4 <EOH>\n{first}{second}")
+  expect parsed.bad_records.is_empty() and parsed.is_adif
+  expect parsed.entries == [
+    Entry.new(at("2027-01-09T12:00:00Z"), "K1ABC", :m20, "CW"),
+    Entry.new(at("2027-01-09T23:59:59Z"), "G4XY", :m40, "SSB"),
+  ]
+}
+
+test "how a program spells a record makes no difference" {
+  respelled = "<mode:2>cw<rst_sent:3>599<freq:6:N>14.025\r\n<Call:7> k1abc <time_on:6>120000"
+    + "<band:0><qso_date:8:D>20270109<eor><APP_X_EOF>"
+  expect parse(respelled) == parse(first)
+}
+
+test "a value may look like a tag, and needn't be UTF-8 unless the rules need it" {
+  expect parse(concat(["<COMMENT:14><EOR><CALL:1>X<NAME:1>", [0xe9], first])) == parse(first)
+  expect parse(concat(["<CALL:1>", [0xe9], "<EOR>"])).bad_records[0].fault == :invalid(:call)
+}
+
+test "a bad record is named, and the others are still read" {
+  cases: List<(Text, Text, Fault)> = [
+    ("<CALL:5>K1ABC", "<CALL:2>  ", :missing(:call)),
+    ("<MODE:2>CW", "", :missing(:mode)),
+    ("<BAND:3>20m", "", :missing(:band)),
+    ("20m", "21m", :invalid(:band)),
+    ("<BAND:3>20m", "<FREQ:5>14025", :invalid(:frequency)),
+    ("<BAND:3>20m", "<FREQ:3>NaN", :invalid(:frequency)),
+    ("20270109", "20270229", :invalid(:date)),
+    ("1200", "2400", :invalid(:time_on)),
+    ("<TIME_ON:4>1200", "<TIME_ON:3>120", :invalid(:time_on)),
+    ("<EOR>", "<CALL:4>W1AW<EOR>", :repeated(:call)),
+  ]
+  for (good, bad, fault) in cases {
+    parsed = parse(second + first.replace(good, bad) + second)
+    expect parsed.entries.size == 2 and parsed.bad_records == [BadRecord { number: 2, fault }]
+  }
+}
+
+test "a file that's cut inside a record gives the earlier ones, and says so" {
+  parsed = parse(first + second[..each(1..second.size - 1)])
+  expect parsed.entries == parse(first).entries and parsed.is_cut_short()
+}
+
+test "a length beyond the end of the file cuts it short" {
+  expect parse("<CALL:9223372036854775807>K1ABC<EOR>").is_cut_short()
+}
+
+test "other formats aren't taken for an empty log" {
+  expect not parse("START-OF-LOG: 3.0\nQSO: 14025 CW 2027-01-09 1200 W1AW 599 K1ABC 599\n").is_adif
+  expect parse("<EOH>") == Parsed { is_adif: true }
+}
+
+test "one damaged byte never loses a record in silence" (position: u16, byte: u8) {
+  var bytes = copy (first + second).bytes
+  bytes[Int(position) % bytes.size] = byte
+  parsed = parse(bytes)
+  expect parsed.entries.size == 2 or not parsed.bad_records.is_empty()
+}
+
+test "any bytes can be parsed" (bytes: List<u8>) { _ = parse(bytes) }
