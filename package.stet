@@ -6,3 +6,6 @@ limits src/main.stet
 
 // Log parsing.
 folder src/logs trusted
+
+// Rule checking.
+folder src/rules trusted

@@ -1,0 +1,19 @@
+// Contacts, and the flags that the rules put on them.
+pub module
+
+import ../logs/entry { Entry }
+
+// A contact is known by what the rules read, and not by its place in a file. So it's still the same
+// contact after its log has been reordered or respelled, or another field has been edited.
+pub data Contact {
+  position: Text,
+  at: Moment,  // corrected for the position's clock
+  entry: Entry,
+  occurrence: Int = 1,  // tells apart entries that are exactly alike in one log, counting from 1
+}
+
+pub type Rule = band_change | duplicate
+
+// `contact` breaks the rule because of the earlier contact `cause`. For a band change, that's the
+// one with which the position arrived on the band it left. For a duplicate, it's the one repeated.
+pub data Flag { rule: Rule, contact: Contact, cause: Contact }
