@@ -1,0 +1,53 @@
+// The report that the captain reviews before submitting the logs.
+import printf
+import unicode
+import ../rules/board { Board }
+import ../watch/log_folder { LogFolder }
+import ./wording
+
+pub fn render(folder: LogFolder, board: Board, now: Moment) -> Text {
+  var text = "Final report, {wording.date_and_time(now)} UTC\n{wording.totals(board.live)}\n\n"
+  text.add(positions_table(folder, board))
+
+  warnings = folder.warnings()
+  if not warnings.is_empty() { text.add("\n") }
+  for warning in warnings {
+    text.add("Warning: {printf.replace_control_chars(warning)}\n")
+  }
+
+  if not board.live.is_empty() { text.add("\n{flags_table(board)}") }
+  text
+}
+
+fn positions_table(folder: LogFolder, board: Board) -> Text {
+  var rows: List<List<Text>> = [["Position", "Clock", "Contacts", "Flags"]]
+  for log in folder.logs {
+    name = log.position.name
+    flags = board.live.count(flag => flag.contact.position == name)
+    rows.push([name, wording.clock(log.position.fast_by), "{log.contacts.size}", "{flags}"])
+  }
+
+  unicode.format_table(rows, [:left, :left, :right, :right])
+}
+
+// The time as it was logged is there for finding the contact in the logging program.
+fn flags_table(board: Board) -> Text {
+  var rows: List<List<Text>> = [
+    ["Flag", "Corrected time", "Logged as", "Position", "Call", "Band", "Mode", "Problem"],
+  ]
+  for flag in board.live {
+    contact = flag.contact
+    rows.push([
+      "{board.number_of(flag)}",
+      wording.date_and_time(contact.at),
+      wording.time_of_day(contact.entry.logged_at),
+      contact.position,
+      wording.call(contact),
+      contact.entry.band.label,
+      contact.entry.mode,
+      wording.problem(flag, wording.date_and_time),
+    ])
+  }
+
+  unicode.format_table(rows, [:right])
+}
