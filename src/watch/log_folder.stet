@@ -15,7 +15,10 @@ pub fn LogFolder.open(path: Path, positions: [Position]) -> LogFolder {
   _ = io.list_names(path)
 
   var logs = positions.map(position => PositionLog.new(position))
-  for edit log in logs { log.accept(read_log("{path}/{log.position.name}")) }
+  for edit log in logs {
+    _ = log.offer(read_log("{path}/{log.position.name}"), is_closed: false, now: Clock.monotonic())
+  }
+
   LogFolder { path, logs }
 }
 

@@ -1,4 +1,8 @@
-// What's known of one position's log.
+// What's known of one position's log, and when to believe a new reading of it.
+//
+// A log that's read halfway through a save looks as if contacts were deleted. Believing that would
+// withdraw their flags, only to bring them back a moment later. So a reading that has lost contacts
+// is held in doubt until the same ones have been absent for a while.
 pub module
 
 import ../logs/adif
@@ -11,31 +15,78 @@ pub data Position { name: Text, fast_by: Duration = 0s }
 // What was found under the log's name.
 pub type Reading = parsed(adif.Parsed) | missing | unreadable(reason: Text)
 
+// How long contacts have to be absent from a file that's whole and closed.
+const short_patience = 2s
+
+// The same for one that's open, cut short, empty or missing. That can't be forever, since some
+// programs never close their log.
+pub const long_patience = 10s
+
+data Doubt { lost: Set<Contact>, since: MonotonicTime }
+
 pub type PositionLog {
   pub readonly position: Position,
   pub readonly contacts: List<Contact> = [],
   // What couldn't be checked, and why.
   pub readonly warnings: List<Text> = [],
+  doubt: Doubt? = none,
 }
 
 pub fn PositionLog.new(position: Position) -> PositionLog { PositionLog { position } }
 
-pub fn PositionLog.accept(edit self, reading: Reading) uses nothing {
-  name = @position.name
-  match reading {
-    :parsed(parsed) => {
-      @contacts = station.contacts_of(name, @position.fast_by, parsed.entries)
-      @warnings = parsed.bad_records.map(bad => {
-        "{name}: record {bad.number} {bad.fault.describe()}, so it isn't checked"
-      })
+pub type Verdict = believed | read_again_at(MonotonicTime)
 
-      if not parsed.is_adif { @warnings.push("{name} is empty, or isn't ADIF") }
+// Takes on a reading, unless it's in doubt. `is_closed` says that its writer is known to be done.
+pub fn PositionLog.offer(
+  edit self,
+  reading: Reading,
+  is_closed: Bool,
+  now: MonotonicTime,
+) -> Verdict uses nothing {
+  // No contact is dropped by the first reading that lacks it, or within two seconds of that.
+  claim every contact in old @contacts {
+    @contacts.has(contact)
+      or (old @doubt is some(doubt) and doubt.lost.has(contact) and now - doubt.since >= 2s)
+  }
+
+  contacts = @contacts_in(reading)
+  lost = Set.of(@contacts).difference(Set.of(contacts))
+  if not lost.is_empty() {
+    since = if @doubt is some(doubt) and doubt.lost == lost { doubt.since } else { now }
+    patience = if is_closed and is_whole(reading) { short_patience } else { long_patience }
+    if now - since < patience {
+      @doubt = Doubt { lost, since }
+      return :read_again_at(since + patience)
     }
-    :missing => {
-      @contacts = []
-      @warnings = ["{name} is missing"]
-    }
-    // A failed read doesn't show that any contact was deleted.
-    :unreadable(reason) => @warnings = ["{name} can't be read ({reason})"]
+  }
+
+  @contacts = contacts
+  @warnings = warnings_for(@position.name, reading)
+  @doubt = none
+  :believed
+}
+
+fn PositionLog.contacts_in(self, reading: Reading) -> List<Contact> {
+  match reading {
+    :parsed(parsed) => station.contacts_of(@position.name, @position.fast_by, parsed.entries)
+    :missing => []
+    :unreadable(_) => @contacts  // A failed read doesn't show that any contact was deleted.
+  }
+}
+
+fn is_whole(reading: Reading) -> Bool {
+  reading is :parsed(parsed) and parsed.is_adif and not parsed.is_cut_short()
+}
+
+fn warnings_for(name: Str, reading: Reading) -> List<Text> {
+  match reading {
+    :parsed(parsed) if not parsed.is_adif and parsed.bad_records.is_empty() => [
+      "{name} is empty, or isn't ADIF",
+    ]
+    :parsed(parsed) => parsed.bad_records.map(bad => {
+      "{name}: record {bad.number} {bad.fault.describe()}, so it isn't checked"
+    })
+    :missing => ["{name} is missing"]
+    :unreadable(reason) => ["{name} can't be read ({reason})"]
   }
 }

@@ -1,0 +1,72 @@
+fn record(call: Str) -> Text {
+  "<CALL:1>{call}<QSO_DATE:8>20270109<TIME_ON:4>1200<BAND:3>20m<MODE:2>CW<EOR>"
+}
+
+// A file with a contact for each word of `calls`.
+fn file(calls: Str, tail: Str = "") -> Reading {
+  :parsed(adif.parse("<EOH>" + calls.words().map(call => record(call)).join("") + tail))
+}
+
+fn PositionLog.calls(self) -> Text { @contacts.map(contact => contact.entry.call).join(" ") }
+
+fn log_of(calls: Str, now: MonotonicTime) -> PositionLog {
+  var log = PositionLog.new(Position { name: "run.adi" })
+  expect log.offer(file(calls), false, now) == :believed
+  log
+}
+
+test "a reading that loses nothing is believed at once" {
+  now = Clock.monotonic()
+  var log = log_of("A B", now)
+  expect log.offer(file("B C A"), false, now) == :believed and log.calls() == "B C A"
+}
+
+test "a deletion from a whole, closed file is believed after two seconds" {
+  now = Clock.monotonic()
+  var log = log_of("A B", now)
+  expect log.offer(file("A"), true, now) == :read_again_at(now + 2s) and log.calls() == "A B"
+  expect log.offer(file("A"), true, now + 2s) == :believed and log.calls() == "A"
+}
+
+test "what may be half of a save is believed only after ten seconds" {
+  now = Clock.monotonic()
+  var log = log_of("A B", now)
+  cases: List<(Reading, Bool)> = [
+    (file("A"), false),
+    (file("A", tail: "<CALL:1>B"), true),
+    (:parsed(adif.parse("")), true),
+    (:missing, true),
+  ]
+  (reading, is_closed) = cases[each(0..cases.size)]
+  expect log.offer(reading, is_closed, now) == :read_again_at(now + 10s)
+  expect log.offer(reading, is_closed, now + 9s) == :read_again_at(now + 10s)
+  expect log.calls() == "A B" and log.warnings.is_empty()
+  expect log.offer(reading, is_closed, now + 10s) == :believed and log.contacts.size < 2
+}
+
+test "a save that's making progress may take as long as it likes" {
+  now = Clock.monotonic()
+  var log = log_of("A B C", now)
+  for step, calls in ["", "A", "A B", "A B C"] {
+    _ = log.offer(file(calls), false, now + 9s * step)
+    expect log.calls() == "A B C"
+  }
+
+  // The next save starts afresh.
+  expect log.offer(file("A B"), false, now + 1m) == :read_again_at(now + 70s)
+}
+
+test "new contacts don't put off a deletion" {
+  now = Clock.monotonic()
+  var log = log_of("A B", now)
+  _ = log.offer(file("A"), false, now)
+  _ = log.offer(file("A C"), false, now + 5s)
+  expect log.offer(file("A C D"), false, now + 10s) == :believed and log.calls() == "A C D"
+}
+
+test "a log that can't be read keeps its contacts" {
+  now = Clock.monotonic()
+  var log = log_of("A B", now)
+  expect log.offer(:unreadable("denied"), true, now) == :believed
+  expect log.calls() == "A B" and log.warnings == ["run.adi can't be read (denied)"]
+}
