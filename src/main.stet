@@ -1,11 +1,16 @@
-// bandwatch FOLDER LOG... [--fast LOG=DURATION] [--slow LOG=DURATION]
+// bandwatch FOLDER LOG... [--fast LOG=DURATION] [--slow LOG=DURATION] [--once]
 import cli
 import io
+import sockets
 import ./options { Options }
 import ./output/report
 import ./rules/board { Board }
+import ./session
 import ./watch/log_folder { LogFolder }
 import ./watch/position_log { Position }
+
+// Enough for the last saves to settle, and for the report to be written.
+const time_to_stop = 1m
 
 // Whether writing to `output` would change `other`, even if neither is there yet.
 fn would_overwrite(output: Path, other: Path) -> Bool {
@@ -16,7 +21,7 @@ fn check_once(path: Path, positions: [Position], report_file: Path) {
   folder = LogFolder.open(path, positions)
   var board = Board.new()
   _ = board.update(folder.flags())
-  io.save(report_file, report.render(folder, board, Clock.now()))
+  io.save(report_file, report.render(:final, folder, board, Clock.now()))
 }
 
 fn run(options: Options) -> u8 {
@@ -28,7 +33,15 @@ fn run(options: Options) -> u8 {
     }
   }
 
-  check_once(folder, options.positions(), report_file)
+  if options.once {
+    check_once(folder, options.positions(), report_file)
+  } else {
+    // A signal is how the contest ends, so it isn't passed on as the exit status.
+    _ = sockets.until_signal([:int, :term, :hup], time_to_stop, () => {
+      session.run(folder, options.positions(), report_file)
+    })
+  }
+
   0
 }
 

@@ -5,8 +5,13 @@ import ../rules/board { Board }
 import ../watch/log_folder { LogFolder }
 import ./wording
 
-pub fn render(folder: LogFolder, board: Board, now: Moment) -> Text {
-  var text = "Final report, {wording.date_and_time(now)} UTC\n{wording.totals(board.live)}\n\n"
+pub table Stage | title: Str {
+  interim       | "Interim report"
+  final         | "Final report"
+}
+
+pub fn render(stage: Stage, folder: LogFolder, board: Board, now: Moment) -> Text {
+  var text = "{stage.title}, {wording.date_and_time(now)} UTC\n{wording.totals(board.live)}\n\n"
   text.add(positions_table(folder, board))
 
   warnings = folder.warnings()
@@ -21,7 +26,8 @@ pub fn render(folder: LogFolder, board: Board, now: Moment) -> Text {
 
 fn positions_table(folder: LogFolder, board: Board) -> Text {
   var rows: List<List<Text>> = [["Position", "Clock", "Contacts", "Flags"]]
-  for log in folder.logs {
+  for file in folder.files {
+    log = file.log
     name = log.position.name
     flags = board.live.count(flag => flag.contact.position == name)
     rows.push([name, wording.clock(log.position.fast_by), "{log.contacts.size}", "{flags}"])

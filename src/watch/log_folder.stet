@@ -2,37 +2,190 @@
 // copy can't be taken for one, whatever it's called.
 pub module
 
+import file_watch { TreeWatch }
 import io
+import system
+import tasks
+import unix
 import ../logs/adif
 import ../rules/contact { Flag }
 import ../rules/station
 import ./position_log { Position, PositionLog, Reading }
 
-pub type LogFolder { path: Path, pub readonly logs: List<PositionLog> }
+// A save is a burst of events. This lets most of them end before the file is read.
+const read_delay = 200ms
 
-// Reads every log. Only the folder itself has to be there.
+// Linux doesn't report what another machine writes to a network share, so each log's size and time
+// are also compared this often.
+const sweep_interval = 2s
+
+// How long the last saves of the contest have to settle.
+const closing_time = position_log.long_patience + 5s
+
+pub type LogFile {
+  pub readonly log: PositionLog,
+  read_at: MonotonicTime?,     // when it next has to be read, if it does
+  last_stat: io.Stat? = none,  // from just before the last successful read
+  is_closed: Bool = false,     // whether its writer is known to be done
+}
+
+pub type LogFolder {
+  path: Path,
+  pub readonly files: List<LogFile>,
+  watch: TreeWatch?,
+  sweep_at: MonotonicTime,
+  has_stopped: Bool = false,
+}
+
+// Starts watching, and reads every log. Only the folder itself has to be there.
 pub fn LogFolder.open(path: Path, positions: [Position]) -> LogFolder {
   _ = io.list_names(path)
 
-  var logs = positions.map(position => PositionLog.new(position))
-  for edit log in logs {
-    _ = log.offer(read_log("{path}/{log.position.name}"), is_closed: false, now: Clock.monotonic())
-  }
-
-  LogFolder { path, logs }
+  now = Clock.monotonic()
+  files = positions.map(position => LogFile { log: PositionLog.new(position), read_at: now })
+  var folder = LogFolder { path, files, watch: none, sweep_at: now }
+  _ = folder.refresh()
+  folder
 }
 
-pub fn LogFolder.flags(self) -> List<Flag> { station.check(@logs.flat_map(log => log.contacts)) }
+pub fn LogFolder.flags(self) -> List<Flag> {
+  station.check(@files.flat_map(file => file.log.contacts))
+}
 
-pub fn LogFolder.warnings(self) -> List<Text> { @logs.flat_map(log => log.warnings) }
+pub fn LogFolder.warnings(self) -> List<Text> {
+  var warnings = List<Text>()
+  for file in @files {
+    warnings.extend(file.log.warnings)
+    if @has_stopped and file.log.is_in_doubt() {
+      warnings.push("{file.log.position.name} was still changing, so an earlier version is checked")
+    }
+  }
 
-fn read_log(file: Path) -> Reading {
+  warnings
+}
+
+// Waits until there may be something for `refresh` to do, or the task is canceled.
+pub fn LogFolder.wait(edit self) {
+  var wake_at = @sweep_at
+  for file in @files { wake_at = min(wake_at, file.read_at else wake_at) }
+  time_left = max(wake_at - Clock.monotonic(), 0s)
+
+  if edit @watch is some(watch) {
+    changes = tasks.limit_waits(time_left, () => {
+      watch.next_skipping((name, _) => not has_log(@files, name))
+    }) catch _ {
+      // The sweeps find every change meanwhile, and start a new watch when they can.
+      @watch = none
+      return
+    }
+
+    for change in changes else [] { @note(change) }
+  } else {
+    _ = tasks.sleep(time_left)
+  }
+}
+
+fn has_log(files: [LogFile], name: [u8]) -> Bool { files.any(file => file.is_named(name)) }
+
+fn LogFolder.note(edit self, change: unix.Change) {
+  now = Clock.monotonic()
+  if change.kind is :watch_ended { @watch = none }
+
+  for edit file in @files {
+    is_this_file = file.is_named(change.name)
+    match change.kind {
+      :events_lost | :watch_ended => file.note_change(now, is_closed: false)
+      :closed_after_write | :moved_here => if is_this_file {
+        file.note_change(now, is_closed: true)
+      }
+      :created | :written | :removed | :moved_away => if is_this_file {
+        file.note_change(now, is_closed: false)
+      }
+      :metadata_changed | :unreadable => if is_this_file { file.note_change(now, file.is_closed) }
+    }
+  }
+}
+
+// Reads the logs that have changed. Returns true if any has different contacts or warnings.
+pub fn LogFolder.refresh(edit self) -> Bool {
+  if Clock.monotonic() >= @sweep_at { @sweep() }
+
+  var has_news = false
+  for edit file in @files {
+    if file.read_at is some(time) and time <= Clock.monotonic() {
+      if file.reread(@path) { has_news = true }
+    }
+  }
+
+  has_news
+}
+
+fn LogFolder.sweep(edit self) {
+  now = Clock.monotonic()
+  @sweep_at = now + sweep_interval
+  if @watch is none {
+    @watch = file_watch.watch_tree_filtered(
+      @path,
+      [],
+      (name, _) => not has_log(@files, name),
+    ) catch _ {
+      none
+    }
+  }
+
+  for edit file in @files {
+    if file.read_at is not none { continue }
+
+    // A log that's missing or failing is tried again each time, and the read reports why.
+    stat = io.stat(file.path_in(@path)) catch _ { none }
+    if stat is none or stat != file.last_stat { file.note_change(now, is_closed: false) }
+  }
+}
+
+// Reads every log a last time, and waits for any save that's under way.
+pub fn LogFolder.stop(edit self) {
+  began = Clock.monotonic()
+  for edit file in @files { file.read_at = began }
+
+  _ = @refresh()
+  while @files.any(file => file.log.is_in_doubt()) and Clock.monotonic() < began + closing_time {
+    @wait()
+    _ = @refresh()
+  }
+
+  @has_stopped = true
+}
+
+fn LogFile.is_named(self, name: [u8]) -> Bool {
+  system.decode_file_name(name) == @log.position.name
+}
+
+fn LogFile.path_in(self, folder: Path) -> Path { "{folder}/{@log.position.name}" }
+
+// Later changes don't put the read off, so a log that never rests is still checked.
+fn LogFile.note_change(edit self, now: MonotonicTime, is_closed: Bool) {
+  @is_closed = is_closed
+  soon = now + read_delay
+  @read_at = min(@read_at else soon, soon)
+}
+
+// Returns true if the log now has different contacts or warnings.
+fn LogFile.reread(edit self, folder: Path) -> Bool {
+  (reading, stat) = read_log(@path_in(folder))
+  @last_stat = stat
+  verdict = @log.offer(reading, @is_closed, Clock.monotonic())
+  @read_at = if verdict is :read_again_at(time) { time } else { none }
+  verdict == :believed
+}
+
+fn read_log(file: Path) -> (Reading, io.Stat?) {
   {
-    stat = io.stat(file) else return :missing
+    stat = io.stat(file) else return (:missing, none)
 
     // Reading a named pipe could wait forever.
-    if stat.kind is :file { :parsed(adif.parse(io.read(file))) } else { :unreadable("not a file") }
+    if stat.kind is not :file { return (:unreadable("not a file"), stat) }
+    (:parsed(adif.parse(io.read(file))), stat)
   } catch e {
-    if e.reason is :missing { :missing } else { :unreadable("{e.reason}") }
+    (if e.reason is :missing { :missing } else { :unreadable("{e.reason}") }, none)
   }
 }

@@ -34,7 +34,9 @@ pub type PositionLog {
 
 pub fn PositionLog.new(position: Position) -> PositionLog { PositionLog { position } }
 
-pub type Verdict = believed | read_again_at(MonotonicTime)
+pub fn PositionLog.is_in_doubt(self) -> Bool { @doubt is not none }
+
+pub type Verdict = unchanged | believed | read_again_at(MonotonicTime)
 
 // Takes on a reading, unless it's in doubt. `is_closed` says that its writer is known to be done.
 pub fn PositionLog.offer(
@@ -60,9 +62,12 @@ pub fn PositionLog.offer(
     }
   }
 
-  @contacts = contacts
-  @warnings = warnings_for(@position.name, reading)
   @doubt = none
+  warnings = warnings_for(@position.name, reading)
+  if contacts == @contacts and warnings == @warnings { return :unchanged }
+
+  @contacts = contacts
+  @warnings = warnings
   :believed
 }
 

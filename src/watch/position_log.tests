@@ -19,6 +19,7 @@ test "a reading that loses nothing is believed at once" {
   now = Clock.monotonic()
   var log = log_of("A B", now)
   expect log.offer(file("B C A"), false, now) == :believed and log.calls() == "B C A"
+  expect log.offer(file("B C A"), false, now) == :unchanged
 }
 
 test "a deletion from a whole, closed file is believed after two seconds" {

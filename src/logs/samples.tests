@@ -1,8 +1,11 @@
 // Logs for tests.
+pub module
 
 // Takes contacts such as "1205 K1ABC 20m", and returns them as an ADIF file.
-pub fn adif_log(contacts: [Str]) -> Text {
-  var text: Text = "A test's log <EOH>\n"
+pub fn adif_log(contacts: [Str]) -> Text { "A test's log <EOH>\n{adif_records(contacts)}" }
+
+pub fn adif_records(contacts: [Str]) -> Text {
+  var text = ""
   for contact in contacts {
     [time, call, band] = contact.words().list() else panic("a contact has three words")
     text.add("<QSO_DATE:8>20270109 <TIME_ON:{time.size}>{time} <CALL:{call.size}>{call} ")
