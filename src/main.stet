@@ -5,7 +5,7 @@ import sockets
 import ./options { Options }
 import ./output/report
 import ./rules/board { Board }
-import ./session
+import ./session { Outputs }
 import ./watch/log_folder { LogFolder }
 import ./watch/position_log { Position }
 
@@ -17,6 +17,17 @@ fn would_overwrite(output: Path, other: Path) -> Bool {
   io.is_within(output, other) or io.is_same_file(output, other)
 }
 
+fn clash(outputs: Outputs, folder: Path, logs: [Text]) -> LogLine? {
+  if would_overwrite(outputs.report, outputs.journal) { return "--report and --log have to differ" }
+  for name in logs {
+    log: Path = "{folder}/{name}"
+    if would_overwrite(outputs.report, log) { return "--report can't be one of the LOGs" }
+    if would_overwrite(outputs.journal, log) { return "--log can't be one of the LOGs" }
+  }
+
+  none
+}
+
 fn check_once(path: Path, positions: [Position], report_file: Path) {
   folder = LogFolder.open(path, positions)
   var board = Board.new()
@@ -26,26 +37,32 @@ fn check_once(path: Path, positions: [Position], report_file: Path) {
 
 fn run(options: Options) -> u8 {
   folder = options.folder.path()
-  report_file: Path = options.report?.path() else "bandwatch-report.txt"
-  for name in options.logs {
-    if would_overwrite(report_file, "{folder}/{name}") {
-      return cli.report(cli.invalid("bandwatch", "--report can't be one of the LOGs"))
-    }
+  outputs = Outputs {
+    journal: options.log?.path() else "bandwatch.log",
+    report: options.report?.path() else "bandwatch-report.txt",
+  }
+
+  if clash(outputs, folder, options.logs) is some(mistake) {
+    return cli.report(cli.invalid("bandwatch", mistake))
   }
 
   if options.once {
-    check_once(folder, options.positions(), report_file)
-  } else {
-    // A signal is how the contest ends, so it isn't passed on as the exit status.
-    _ = sockets.until_signal([:int, :term, :hup], time_to_stop, () => {
-      session.run(folder, options.positions(), report_file)
-    })
+    check_once(folder, options.positions(), outputs.report)
+    return 0
   }
 
-  0
+  // A signal is how the contest ends, so it isn't passed on as the exit status.
+  (exit_code, _) = sockets.until_signal([:int, :term, :hup], time_to_stop, () => {
+    session.run(folder, options.positions(), outputs) catch e { return report_failure(e) }
+    0
+  })
+
+  exit_code
 }
+
+fn report_failure(failure: io.Error) -> u8 { io.report(1, "bandwatch: {failure}") }
 
 fn main() -> u8 {
   options = cli.read<Options>("bandwatch") catch e { return cli.report(e) }
-  run(options) catch e { io.report(1, "bandwatch: {e}") }
+  run(options) catch e { report_failure(e) }
 }

@@ -4,7 +4,7 @@ import tasks
 import unix
 import server/scenarios {
   CommandResult, HostProcess, becomes_true, consistently, main_host, read_file, run_command,
-  start_command, wait, write_file,
+  set_disk_fault, start_command, wait, write_file,
 }
 import ./logs/samples { adif_log, adif_records }
 
@@ -86,6 +86,8 @@ table Mistake          | arguments: Str                               | message:
   negative             | "logs run.adi --slow run.adi=-1m"            | "--slow"
   report_on_log        | "logs run.adi --report logs/../logs/run.adi" | "can't be one of the LOGs"
   report_on_future_log | "logs new.adi --report logs/new.adi"         | "can't be one of the LOGs"
+  journal_on_log       | "logs run.adi --log logs/run.adi"            | "can't be one of the LOGs"
+  report_on_journal    | "logs run.adi --report bandwatch.log"        | "have to differ"
 }
 
 test "a mistake on the command line is refused" with scenarios {
@@ -188,5 +190,111 @@ test "stopping waits for a save that's under way, and writes the final report" w
     )
     expect watcher.wait_for_exit(1s) == 0 and has_totals("2 early band changes, 1 duplicate")
     expect read_file("bandwatch-report.txt")?.starts_with("Final report") == true
+  })
+}
+
+// The journal's lines, without their times.
+fn journal_lines() -> List<Text> {
+  text = read_file("bandwatch.log") else panic("there's no journal")
+  text.lines().map(line => copy (line.cut(' ').1 else panic("a line has one word")))
+}
+
+// What has happened to the flags, as in "1 raised, 1 withdrawn".
+fn flag_history() -> Text {
+  journal_lines()
+    .filter_map(line => {
+      [_, "flag", number, action, ..] = line.words().list() else return none
+      "{number} {action}"
+    })
+    .join(", ")
+}
+
+test "the journal has each flag and warning, with the position and the contacts" with scenarios {
+  while_watching(watcher => {
+    save("mult.adi", ["1201 K1ABC 21m"])
+    wait(3s)
+    append("mult.adi", "1202 W1AW 20m")
+    watcher.signal(:int)
+    expect watcher.wait_for_exit(1s) == 0
+
+    duplicate =
+      "rule=duplicate position=mult.adi at=2027-01-09 12:01:00 call=K1ABC band=20m mode=CW"
+        + " cause_position=run.adi cause_at=2027-01-09 12:00:00 cause_call=K1ABC cause_band=20m"
+    band_change =
+      "rule=band_change position=run.adi at=2027-01-09 12:05:00 call=G4XY band=40m mode=CW"
+        + " cause_position=run.adi cause_at=2027-01-09 12:00:00 cause_call=K1ABC cause_band=20m"
+    expect journal_lines().map(line => line.replace("\"", "")) == [
+      "info: watching position=run.adi fast_by=0s",
+      "info: watching position=mult.adi fast_by=0s",
+      "warn: flag 1 raised {duplicate}",
+      "warn: flag 2 raised {band_change}",
+      "warn: not checked why=mult.adi: record 1 has an invalid BAND, so it isn't checked",
+      "info: flag 1 withdrawn {duplicate}",
+      "info: stopped flags=1",
+    ]
+  })
+}
+
+test "rewriting a log with the same contacts raises nothing" with scenarios {
+  while_watching(_ => {
+    save("run.adi", ["120500 g4xy 40M", "1200 K1ABC 20m"])
+    wait(1m)
+    rewrite_slowly("run.adi", run_log.replace("<EOR>", "<RST_SENT:3>579<EOR>"), 30, 5s)
+    wait(1m)
+    as_logger(() => io.rename("logs/run.adi", "logs/run.bak"))
+    wait(5s)
+    save("run.adi", ["1200 K1ABC 20m", "1205 G4XY 40m"])
+    wait(1m)
+    expect flag_history() == "1 raised, 2 raised"
+  })
+}
+
+test "a save that stalls for a minute restores its flags, and doesn't raise them" with scenarios {
+  while_watching(_ => {
+    rewrite_slowly("run.adi", run_log, 0, 1m)
+    wait(1s)
+    expect flag_history() == "1 raised, 2 raised, 1 withdrawn, 2 withdrawn, 1 restored, 2 restored"
+  })
+}
+
+test "positions that save at the same time have each flag raised once" with scenarios {
+  while_watching(_ => {
+    more = adif_records(["1230 W1AW 15m"])
+    _ = tasks.all(
+      () => rewrite_slowly("run.adi", run_log + more, 30, each(0s, 200ms, 3s)),
+      () => rewrite_slowly("mult.adi", mult_log + more, 0, each(0s, 200ms, 3s)),
+    )
+    wait(1m)
+    expect flag_history() == "1 raised, 2 raised, 3 raised"
+  })
+}
+
+test "an output that can't be written is found at the start" with scenarios {
+  at_station(() => {
+    failure = run_command("logs run.adi {each("--log", "--report")} nowhere/file")
+    expect failure.exit_code == 1 and failure.stderr.contains("nowhere/file")
+  })
+}
+
+test "a full disk doesn't stop the watch, and the outputs catch up" with scenarios {
+  while_watching(watcher => {
+    append("mult.adi", "1230 G4XY 40m")
+    set_disk_fault(:full)
+    wait(1m)
+    expect watcher.exit_code() is none and flag_history() == "1 raised, 2 raised"
+
+    set_disk_fault(:ok)
+    wait(3s)
+    expect flag_history() == "1 raised, 2 raised, 3 raised"
+    expect has_totals("1 early band change, 2 duplicates")
+  })
+}
+
+test "a final report that can't be written is a failure" with scenarios {
+  while_watching(watcher => {
+    set_disk_fault(:full)
+    watcher.signal(:int)
+    expect watcher.wait_for_exit(1s) == 1 and watcher.stderr().contains("bandwatch")
+    set_disk_fault(:ok)
   })
 }

@@ -5,12 +5,13 @@ import ./watch/position_log { Position }
 // Watches a station's ADIF logs, and flags the contacts that break the ten-minute band-change rule
 // or repeat one at another position. After the contest, press Ctrl-C for the final report.
 pub data Options {
-  folder: cli.File,            // the shared folder
-  logs: LogNames,              // the file name of each position's log in that folder
+  folder: cli.File,  // the shared folder
+  logs: LogNames,  // the file name of each position's log in that folder
   fast: List<(Text, Offset)>,  // how far ahead a position's clock is, as in mult.adi=90s
   slow: List<(Text, Offset)>,  // how far behind a position's clock is, as in run.adi=2m
-  report: cli.File?,           // where to write the report (default: bandwatch-report.txt)
-  once: Bool,                  // write the report now, without watching
+  log: cli.File?,  // where to record each flag raised or withdrawn (default: bandwatch.log)
+  report: cli.File?,  // where to write the report (default: bandwatch-report.txt)
+  once: Bool,  // write the report now, without watching
 }
   where every_offset_names_a_log(logs, fast + slow),
     "--fast and --slow have to name one of the LOGs",
