@@ -4,37 +4,48 @@ import logging
 import tasks
 import ./output/journal { Journal }
 import ./output/report { Stage }
+import ./output/screen { Screen }
 import ./rules/board { Board }
 import ./watch/log_folder { LogFolder }
 import ./watch/position_log { Position }
+
+// A screen that nobody is reading mustn't keep the program from ending.
+const screen_timeout = 2s
 
 pub data Outputs { journal: Path, report: Path }
 
 type Session {
   folder: LogFolder,
   outputs: Outputs,
+  screen: Screen,
   board: Board = Board.new(),
   journal: Journal = Journal.new(),
-  logged_warnings: Set<Text> = Set(),
+  warnings: Set<Text> = Set(),
   // Why the journal or the report is out of date, if one is.
   save_failure: Text? = none,
 }
 
-// Watches until the task is canceled, and then writes the final report. Only the waits can be
-// canceled, so that stopping never looks like a file that can't be read or written.
+// Watches until the task is canceled, and then writes the final report. Only the waits and the
+// screen can be canceled, so that stopping never looks like a file that can't be read or written.
 pub fn run(folder: Path, positions: [Position], outputs: Outputs) {
   var session = tasks.uncanceled(forever, () => Session.start(folder, positions, outputs))
   while not tasks.is_canceled() {
+    session.show()
     session.folder.wait()
     tasks.uncanceled(forever, () => session.step())
   }
 
+  tasks.uncanceled(screen_timeout, () => session.screen.say("Reading the logs a last time…"))
   tasks.uncanceled(forever, () => session.finish())
+  tasks.uncanceled(screen_timeout, () => {
+    session.show()
+    session.screen.say("The final report is in {outputs.report.display()}")
+  })
 }
 
 // Fails if an output can't be written, since now is the time for the captain to find that out.
 fn Session.start(folder: Path, positions: [Position], outputs: Outputs) -> Session {
-  var session = Session { folder: LogFolder.open(folder, positions), outputs }
+  var session = Session { folder: LogFolder.open(folder, positions), outputs, screen: Screen.new() }
   with Log = edit session.journal {
     for position in positions {
       logging.info("watching", [("position", "{position.name}"), ("fast_by", "{position.fast_by}")])
@@ -51,9 +62,19 @@ fn Session.step(edit self) {
   has_news = @folder.refresh()
   if has_news { @check() }
   if has_news or @save_failure is not none {
-    @save_failure = none
-    @save(:interim) catch e { @save_failure = "can't write {e}" }
+    last_failure = @save_failure.take()
+    @save(:interim) catch e {
+      failure = "can't write {e}"
+      if last_failure != failure { @screen.warn(failure) }
+      @save_failure = failure
+    }
   }
+}
+
+fn Session.show(edit self) {
+  var warnings = @warnings.keys()
+  if @save_failure is some(failure) { warnings.insert(0, failure) }
+  @screen.show(@folder, @board, warnings)
 }
 
 fn Session.finish(edit self) {
@@ -61,6 +82,7 @@ fn Session.finish(edit self) {
   @check()
   with Log = edit @journal { logging.info("stopped", [("flags", "{@board.live.size}")]) }
   @save(:final)
+  @save_failure = none
 }
 
 fn Session.check(edit self) {
@@ -68,13 +90,19 @@ fn Session.check(edit self) {
   warnings = Set.of(@folder.warnings())
   with Log = edit @journal {
     for warning in warnings {
-      if not @logged_warnings.has(warning) { logging.warn("not checked", [("why", "{warning}")]) }
+      if @warnings.has(warning) { continue }
+      logging.warn("not checked", [("why", "{warning}")])
+      @screen.warn(warning)
     }
 
-    for event in events { journal.log_event(event, @board.number_of(event.flag)) }
+    for event in events {
+      number = @board.number_of(event.flag)
+      journal.log_event(event, number)
+      @screen.announce(event, number)
+    }
   }
 
-  @logged_warnings = warnings
+  @warnings = warnings
 }
 
 // Each output is tried, even if the other fails.

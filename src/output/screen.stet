@@ -1,0 +1,116 @@
+// The live list on standard output.
+import io
+import printf
+import unicode
+import ../rules/board { Board, Event }
+import ../rules/contact { Flag }
+import ../watch/log_folder { LogFolder }
+import ./wording
+
+// A terminal is redrawn in place. Anything else gets a line for each change.
+pub type Screen { is_terminal: Bool, drawn: Text = "", unprinted: Text = "" }
+
+pub fn Screen.new() -> Screen { Screen { is_terminal: Terminal.is_terminal(:output) } }
+
+pub fn Screen.announce(edit self, event: Event, number: Int) {
+  @add_line("{event.action.name} {flag_row(event.flag, number).join(" ")}")
+}
+
+pub fn Screen.warn(edit self, warning: Str) { @add_line("Warning: {warning}") }
+
+fn Screen.add_line(edit self, line: Str) {
+  if not @is_terminal { @unprinted.add("{printf.replace_control_chars(line)}\n") }
+}
+
+// Call this often, since it's also what notices that the terminal was resized.
+pub fn Screen.show(edit self, folder: LogFolder, board: Board, warnings: [Text]) {
+  if not @is_terminal { return write(replace(edit @unprinted, "")) }
+
+  (columns, rows) = match Terminal.size(:output) {
+    :ok(columns, rows) if columns > 0 and rows > 0 => (columns, rows)
+    else => (80, 24)
+  }
+
+  // The last row and column are left free, so that the terminal never scrolls or wraps.
+  lines = frame(folder, board, warnings, rows - 1).map(line => {
+    "{unicode.truncate(printf.replace_control_chars(line), columns - 1)}{erase_rest_of_line}\n"
+  })
+
+  drawing = "{go_home}{lines.join("")}{erase_rest_of_screen}"
+  if drawing != @drawn { write(drawing) }
+  @drawn = drawing
+}
+
+// Prints a line below the list, where it stays until the next `show`.
+pub fn Screen.say(edit self, line: Str) {
+  write("{printf.replace_control_chars(line)}\n")
+  @drawn = ""
+}
+
+const go_home = "\u{1b}[H"
+const erase_rest_of_line = "\u{1b}[K"
+const erase_rest_of_screen = "\u{1b}[J"
+
+// The journal and the report have everything, so losing the screen mustn't stop the watch.
+fn write(text: Str) {
+  if not text.is_empty() {
+    io.write_stdout(text) catch _ {}
+  }
+}
+
+fn frame(folder: LogFolder, board: Board, warnings: [Text], height: Int) -> List<Text> {
+  counts = folder.files.map(file => "{file.log.position.name} {file.log.contacts.size}")
+  var lines: List<Text> = [
+    "{wording.totals(board.live)} (Ctrl-C stops, and writes the final report)",
+    "Contacts: {counts.join(", ")}",
+  ]
+
+  // Warnings get up to a third of the screen, so that they can't push the flags off it.
+  shown_warnings = fitting(warnings.size, height / 3)
+  for warning in warnings[..shown_warnings] { lines.push("Warning: {warning}") }
+  if shown_warnings < warnings.size { lines.push(more(warnings.size - shown_warnings)) }
+
+  if not board.live.is_empty() {
+    lines.push("")
+    lines.append(newest_flags(board, height - lines.size - 1))
+  }
+
+  lines.truncate(height)
+  lines
+}
+
+// Returns a heading, and the newest flags in up to `room` more lines.
+fn newest_flags(board: Board, room: Int) -> List<Text> {
+  total = board.live.size
+  shown = fitting(total, room)
+  var rows: List<List<Text>> = [["#", "UTC", "Position", "Call", "Band", "Mode", "Problem"]]
+  for i in reverse total - shown..total {
+    flag = board.live.key_at(i)
+    rows.push(flag_row(flag, board.number_of(flag)))
+  }
+
+  table = unicode.format_table(rows, [:right])
+  var lines: List<Text> = table.lines().map(line => copy line)
+  if shown < total { lines.push(more(total - shown)) }
+  lines
+}
+
+// How many of `count` items to show in `room` lines. If some are left out, a line goes to say so.
+fn fitting(count: Int, room: Int) -> Int {
+  if count <= room { count } else { max(room - 1, 0) }
+}
+
+fn more(count: Int) -> Text { "… and {count} more in the report" }
+
+fn flag_row(flag: Flag, number: Int) -> List<Text> {
+  contact = flag.contact
+  [
+    "{number}",
+    wording.time_of_day(contact.at),
+    contact.position,
+    wording.call(contact),
+    contact.entry.band.label,
+    contact.entry.mode,
+    wording.problem(flag, wording.time_of_day),
+  ]
+}
