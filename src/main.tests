@@ -386,3 +386,13 @@ test "the watch goes on after its output is closed" with scenarios {
     expect watcher.exit_code() is none and flag_history() == "1 raised, 2 raised, 3 raised"
   })
 }
+
+test "a log that was left off the command line is pointed out" with scenarios {
+  at_station(() => {
+    watcher = start_command("logs run.adi", has_terminal: true)
+    for name in ["Spare.ADIF", "run.adi.tmp", "notes.txt"] { save(name, []) }
+    wait(3s)
+    notice = "Ignored, as not named at startup: Spare.ADIF, mult.adi\n"
+    expect screen_of(watcher).contains(notice) and report_body().contains(notice)
+  })
+}

@@ -13,6 +13,9 @@ pub table Stage | title: Str {
 pub fn render(stage: Stage, folder: LogFolder, board: Board, now: Moment) -> Text {
   var text = "{stage.title}, {wording.date_and_time(now)} UTC\n{wording.totals(board.live)}\n\n"
   text.add(positions_table(folder, board))
+  if not folder.ignored.is_empty() {
+    text.add("\n{printf.replace_control_chars(wording.ignored_files(folder.ignored))}\n")
+  }
 
   warnings = folder.warnings()
   if not warnings.is_empty() { text.add("\n") }

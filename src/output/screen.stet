@@ -64,6 +64,7 @@ fn frame(folder: LogFolder, board: Board, warnings: [Text], height: Int) -> List
     "{wording.totals(board.live)} (Ctrl-C stops, and writes the final report)",
     "Contacts: {counts.join(", ")}",
   ]
+  if not folder.ignored.is_empty() { lines.push(wording.ignored_files(folder.ignored)) }
 
   // Warnings get up to a third of the screen, so that they can't push the flags off it.
   shown_warnings = fitting(warnings.size, height / 3)

@@ -39,3 +39,7 @@ internal fn totals(flags: Set<Flag>) -> Text {
     + ", "
     + duplicates.with_noun("duplicate", "duplicates")
 }
+
+internal fn ignored_files(names: [Text]) -> Text {
+  "Ignored, as not named at startup: {names.join(", ")}"
+}

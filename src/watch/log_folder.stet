@@ -32,6 +32,9 @@ pub type LogFile {
 pub type LogFolder {
   path: Path,
   pub readonly files: List<LogFile>,
+  // The other files that are named like ADIF logs. Most are temporary copies, but the captain needs
+  // to see if one is a position that was left off the command line.
+  pub readonly ignored: List<Text> = [],
   watch: TreeWatch?,
   sweep_at: MonotonicTime,
   has_stopped: Bool = false,
@@ -106,11 +109,15 @@ fn LogFolder.note(edit self, change: unix.Change) {
   }
 }
 
-// Reads the logs that have changed. Returns true if any has different contacts or warnings.
+// Reads the logs that have changed. Returns true if the contacts, the warnings or the ignored files
+// now differ.
 pub fn LogFolder.refresh(edit self) -> Bool {
-  if Clock.monotonic() >= @sweep_at { @sweep() }
-
   var has_news = false
+  if Clock.monotonic() >= @sweep_at {
+    @sweep()
+    has_news = @list_ignored()
+  }
+
   for edit file in @files {
     if file.read_at is some(time) and time <= Clock.monotonic() {
       if file.reread(@path) { has_news = true }
@@ -142,9 +149,23 @@ fn LogFolder.sweep(edit self) {
   }
 }
 
+// Returns true if the list has changed.
+fn LogFolder.list_ignored(edit self) -> Bool {
+  // If the folder can't be listed, the last list stands.
+  names = io.list_names(@path) catch _ { return false }
+  ignored = names.filter(name => {
+    lower = name.lower_ascii()
+    (lower.ends_with(".adi") or lower.ends_with(".adif"))
+      and not @files.any(file => file.log.position.name == name)
+  })
+
+  replace(edit @ignored, ignored) != @ignored
+}
+
 // Reads every log a last time, and waits for any save that's under way.
 pub fn LogFolder.stop(edit self) {
   began = Clock.monotonic()
+  @sweep_at = began
   for edit file in @files { file.read_at = began }
 
   _ = @refresh()
