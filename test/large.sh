@@ -1,0 +1,43 @@
+#!/bin/sh
+# Watches 120,000 contacts, several times what the busiest station makes in a contest.
+set -eu
+
+# wait_for TOTALS: waits up to a minute for the report to have TOTALS.
+wait_for() {
+  for _ in $(seq 600); do
+    if grep -qsx "$1" bandwatch-report.txt; then return; fi
+    sleep 0.1
+  done
+  echo "never reported: $1"
+  head bandwatch-report.txt
+  exit 1
+}
+
+# Each position makes 20,000 contacts, four seconds apart, and changes band after every 100 of them.
+# That's 199 early changes each. Positions 1 and 2 work the same stations.
+mkdir logs
+for position in 1 2 3 4 5 6; do
+  awk -v position=$position 'BEGIN {
+    for (i = 0; i < 20000; i++) {
+      t = i * 4
+      printf "<QSO_DATE:8>20270109<TIME_ON:6>%02d%02d%02d", t / 3600, t / 60 % 60, t % 60
+      printf "<CALL:7>K%d%05d<BAND:3>%s", position == 2 ? 1 : position, i, int(i / 100) % 2 ? "40m" : "20m"
+      print "<MODE:2>CW<RST_SENT:3>599<RST_RCVD:3>599<OPERATOR:4>W1AW<EOR>"
+    }
+  }' > logs/$position.adi
+done
+
+"$PROGRAM" logs 1.adi 2.adi 3.adi 4.adi 5.adi 6.adi > /dev/null &
+watcher=$!
+trap 'kill $watcher 2> /dev/null || true' EXIT
+wait_for '1,194 early band changes, 20,000 duplicates'
+
+head -n 10000 logs/1.adi > logs/half
+mv logs/half logs/1.adi
+wait_for '1,094 early band changes, 10,000 duplicates'
+
+kill -TERM $watcher
+wait $watcher
+trap - EXIT
+test "$(grep -c ' raised ' bandwatch.log)" = 21194
+test "$(grep -c ' withdrawn ' bandwatch.log)" = 10100
