@@ -2,7 +2,6 @@
 import io
 import logging
 import system
-import time
 import ../rules/board { Action, Event }
 import ./wording
 
@@ -12,7 +11,7 @@ pub type Journal { unsaved: Text = "" }
 pub Journal is Log {
   fn is_enabled(self, _level: system.LogLevel) -> Bool { true }
   fn record(edit self, record: system.LogRecord) { @line(record.text()) }
-  fn line(edit self, line: LogLine) { @unsaved.add("{time.format(Clock.now())} {line}\n") }
+  fn line(edit self, line: LogLine) { @unsaved.add("{Clock.now()} {line}\n") }
 }
 
 pub fn Journal.new() -> Journal { Journal {} }
