@@ -17,7 +17,16 @@ fn would_overwrite(output: Path, other: Path) -> Bool {
   io.is_within(output, other) or io.is_same_file(output, other)
 }
 
+fn is_dangling_link(path: Path) -> Bool {
+  io.stat(path) is none and io.stat_no_follow(path) is not none
+}
+
 fn clash(outputs: Outputs, folder: Path, logs: [Text]) -> LogLine? {
+  // Such a link could lead to a log that its position hasn't created yet.
+  if is_dangling_link(outputs.report) or is_dangling_link(outputs.journal) {
+    return "--report and --log can't be links to a missing file"
+  }
+
   if would_overwrite(outputs.report, outputs.journal) { return "--report and --log have to differ" }
   for name in logs {
     log: Path = "{folder}/{name}"

@@ -1,4 +1,5 @@
 // These tests run the real main on a simulated machine.
+import file_details
 import io
 import tasks
 import unix
@@ -97,6 +98,14 @@ test "a mistake on the command line is refused" with scenarios {
     refusal = run_command(mistake.arguments)
     expect refusal.exit_code == 2 and refusal.stderr.contains(mistake.message)
     expect read_file("logs/run.adi") == run_log and read_file("bandwatch-report.txt") is none
+  })
+}
+
+test "an output can't reach a log through a link" with scenarios {
+  at_station(() => {
+    as_logger(() => file_details.make_symlink(each("run.adi", "new.adi"), "logs/link"))
+    expect run_command("logs run.adi new.adi {each("--log", "--report")} logs/link").exit_code == 2
+    expect read_file("logs/run.adi") == run_log and read_file("logs/new.adi") is none
   })
 }
 
