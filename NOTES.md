@@ -15,3 +15,28 @@
 5. A temporary copy is never treated as a log.
 6. Nothing goes unchecked in silence: the captain is told of every log and record that couldn't be read.
 7. The watcher never changes a position's log.
+
+## Other rules
+**Contacts**
+- A record needs CALL, QSO_DATE, TIME_ON, MODE, and BAND or else FREQ. One that lacks any is left out of both rules, with a warning.
+- Modes match ignoring case, and USB and LSB count as SSB. SUBMODE isn't compared.
+- Contacts are taken in order of corrected time. A tie goes by the logs' names, and within one log by its order.
+
+**Flags**
+- A flagged band change still starts a new ten minutes.
+- Only the later of two duplicates is flagged, and it names the earliest match at another position. A repeat within one position isn't flagged.
+- A flag is about two contacts: the flagged one and its cause, which is the arrival on the band or the contact repeated. If either is deleted, or its time, callsign, band or mode is edited, the flag is withdrawn. If the rule is still broken, that's a new flag.
+- A withdrawn flag that applies again is logged as "restored", with its old number.
+- Flags are remembered and numbered for one run. A restart raises the standing ones again, further down the same log file.
+
+**Changes**
+- New contacts are checked about 0.2 s after they're written. A change that Linux doesn't report, as on a network share, takes up to 2 s more.
+- A save that deletes or edits a contact takes effect, as a whole, once the same contacts have been absent for 2 s. That's 10 s if the file is cut short, empty or missing, or isn't known to be closed.
+- A log that stays missing has lost its contacts. One that can't be read keeps them. Both get a warning.
+- A log may be a link, but not to a file outside the folder.
+- Other .adi and .adif files in the folder are listed as ignored, on a terminal and in the report, in case a position was forgotten.
+
+**Outputs**
+- SIGTERM and SIGHUP stop the watcher as Ctrl-C does. It reads every log again, and waits up to 15 s for saves under way. A second Ctrl-C kills it, and leaves the interim report.
+- The log file is added to, and the report is replaced. If either can't be written at startup, the watcher exits. Later it warns and keeps trying, and exits with 1 if it still can't at the end.
+- If standard output isn't a terminal, it gets a line for each change. Closing it doesn't stop the watch.
