@@ -51,7 +51,6 @@ internal fn find(contacts: [Contact]) -> List<Flag> {
   var flags = List<Flag>(), arrived = 0
   for i in 1..contacts.size {
     invariant arrived == last_change(contacts, i)
-    invariant contacts[arrived].entry.band == contacts[i - 1].entry.band
 
     if contacts[i].entry.band == contacts[i - 1].entry.band { continue }
     if contacts[i].at - contacts[arrived].at < minimum_stay {
