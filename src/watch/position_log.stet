@@ -51,6 +51,14 @@ pub fn PositionLog.offer(
       or (old @doubt is some(doubt) and doubt.lost.has(contact) and now - doubt.since >= 2s)
   }
 
+  // A doubt is never dated earlier than the first of the readings in a row that raised it.
+  claim if @doubt is some(doubt) {
+    doubt.since == now
+      or (old @doubt is some(earlier)
+        and earlier.lost == doubt.lost
+        and earlier.since == doubt.since)
+  }
+
   contacts = @contacts_in(reading)
   lost = Set.of(@contacts).difference(Set.of(contacts))
   if not lost.is_empty() {
