@@ -111,6 +111,15 @@ type Record {
 }
 
 fn Record.add(edit self, name: [u8], value: [u8]) {
+  // No value is replaced unnoticed, whichever field it's in.
+  claim every field: Field {
+    if (old @values).get(field) is some(earlier) {
+      @values.get(field) == earlier or @repeated is not none
+    }
+  }
+
+  claim if old @repeated is not none { @repeated is not none }
+
   @is_begun = true
   field = Field.all.first_where(each => name.equals_no_case_ascii(each.tag)) else return
   if @values.get(field) is some(earlier) and earlier != value { @repeated = field }
@@ -127,6 +136,8 @@ fn Record.optional(self, field: Field) -> Str? {
 fn Record.required(self, field: Field) -> Str { @optional(field) else fail Fault.missing(field) }
 
 fn Record.entry(self) -> Entry {
+  claim if @repeated is not none { fails }
+
   if @repeated is some(field) { fail Fault.repeated(field) }
 
   call = @required(:call)

@@ -64,3 +64,34 @@ test "one damaged byte never loses a record in silence" (position: u16, byte: u8
 }
 
 test "any bytes can be parsed" (bytes: List<u8>) { _ = parse(bytes) }
+
+// A contact with the same station as `first`, that differs from it in one field.
+table Twin | from: Str  | to: Str    | field: Field {
+  next_day | "20270109" | "20270110" | :date
+  later    | "1200"     | "1201"     | :time_on
+  on_40m   | "20m"      | "40m"      | :band
+  by_voice | "CW"       | "FM"       | :mode
+}
+
+test "a lost <EOR> is reported, even between two contacts with one station" {
+  twin = each(Twin.all)
+  parsed = parse(first.replace("<EOR>", "") + first.replace(twin.from, twin.to) + second)
+  expect parsed.entries == parse(second).entries
+  expect parsed.bad_records == [BadRecord { number: 1, fault: :repeated(twin.field) }]
+}
+
+test "a lost <EOR> is reported between two contacts that differ only in frequency" {
+  on_20m = first.replace("<BAND:3>20m", "<FREQ:4>14.1")
+  parsed = parse(on_20m.replace("<EOR>", "") + on_20m.replace("14.1", "21.1"))
+  expect parsed.entries.is_empty()
+  expect parsed.bad_records == [BadRecord { number: 1, fault: :repeated(:frequency) }]
+}
+
+test "a field that's given twice with one value counts once" {
+  expect parse("<CALL:5>K1ABC<MODE:2>CW{first}") == parse(first)
+}
+
+test "each fault names its field" {
+  expect Fault.missing(:date).describe() == "has no QSO_DATE"
+  expect Fault.repeated(:time_on).describe() == "has more than one TIME_ON"
+}
