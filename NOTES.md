@@ -19,6 +19,7 @@
 ## Other rules
 **Contacts**
 - A record needs CALL, QSO_DATE, TIME_ON, MODE, and BAND or else FREQ. One that lacks any is left out of both rules, with a warning.
+- So is a record that has lost its `<EOR>`, together with any that it runs into. That shows as two values for one of those fields. The same value twice counts once.
 - Modes match ignoring case, and USB and LSB count as SSB. SUBMODE isn't compared.
 - Contacts are taken in order of corrected time. A tie goes by the logs' names, and within one log by its order.
 

@@ -37,22 +37,30 @@ pub data Parsed {
   is_adif: Bool = false,  // whether the file has the end of a header or of a record
 }
 
-pub fn Parsed.is_cut_short(self) -> Bool uses nothing { @bad_records.last()?.fault == :unfinished }
+pub fn Parsed.is_cut_short(self) -> Bool uses nothing {
+  @bad_records.last() == BadRecord { number: @record_count(), fault: :unfinished }
+}
+
+fn Parsed.record_count(self) -> Int { @entries.size + @bad_records.size }
 
 pub fn parse(bytes: [u8]) -> Parsed uses nothing {
-  var parsed = Parsed {}, record = Record {}, at = 0
+  var parsed = Parsed {}, record = Record {}, record_start = 0, at = 0
   while next_token(bytes, edit at) is some(token) {
     match token {
       :field(name, value) => record.add(name, value)
       :cut_short => record.is_begun = true
       :end_of_header => {
+        // A header has none of a contact's fields, so these are from a record that lost its end.
+        if not record.values.is_empty() { parsed.reject(:unfinished) }
         parsed.is_adif = true
-        record = Record {}
+        (record, record_start) = (Record {}, at)
       }
       :end_of_record => {
+        // Whatever else is here was meant as a record, even if none of it is a field.
+        is_blank = bytes[record_start..at].trim().equals_no_case_ascii("<EOR>")
+        if not is_blank { parsed.add(record) }
         parsed.is_adif = true
-        if record.is_begun { parsed.add(record) }
-        record = Record {}
+        (record, record_start) = (Record {}, at)
       }
     }
   }
@@ -62,12 +70,15 @@ pub fn parse(bytes: [u8]) -> Parsed uses nothing {
 }
 
 fn Parsed.add(edit self, record: Record) {
+  // A record is either read or reported.
+  claim @entries.size + @bad_records.size == (old @entries).size + (old @bad_records).size + 1
+
   entry = record.entry() catch fault { return @reject(fault) }
   @entries.push(entry)
 }
 
 fn Parsed.reject(edit self, fault: Fault) {
-  @bad_records.push(BadRecord { number: @entries.size + @bad_records.size + 1, fault })
+  @bad_records.push(BadRecord { number: @record_count() + 1, fault })
 }
 
 type Token = field(name: [u8], value: [u8]) | end_of_header | end_of_record | cut_short

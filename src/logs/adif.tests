@@ -63,6 +63,38 @@ test "one damaged byte never loses a record in silence" (position: u16, byte: u8
   expect parsed.entries.size == 2 or not parsed.bad_records.is_empty()
 }
 
+// The test above seldom draws the few bytes that mean something, so each is tried in every place.
+test "no byte of ADIF's own, in any place, loses a record in silence" {
+  for position in 0..first.size + second.size {
+    for byte in "<>:09 EHOR".bytes {
+      var bytes = copy (first + second).bytes
+      bytes[position] = byte
+      parsed = parse(bytes)
+      expect parsed.entries.size == 2 or not parsed.bad_records.is_empty()
+    }
+  }
+}
+
+test "a header that follows half of a record doesn't hide it" {
+  parsed = parse(first.replace("<EOR>", "") + "Joined <ADIF_VER:5>3.1.4 <EOH>" + second)
+  expect parsed.entries == parse(second).entries
+  expect parsed.bad_records == [BadRecord { number: 1, fault: :unfinished }]
+  expect not parsed.is_cut_short()
+}
+
+test "logs that were joined whole are read as one" {
+  header = "Made by <someone> <ADIF_VER:5>3.1.4 <EOH>\n"
+  expect parse(header + first + header + second) == parse(first + second)
+}
+
+test "a record with no field that can be read is reported, unless it's blank" {
+  damaged = each("<CALL>W1AW <MODE>CW", "W1AW 20m CW", "\u{0}\u{0}")
+  parsed = parse("{first}{damaged}<EOR>{second}")
+  expect parsed.entries.size == 2
+  expect parsed.bad_records == [BadRecord { number: 2, fault: :missing(:call) }]
+  expect parse("<EOH> <eor>{first} \r\n<EOR>{second}") == parse(first + second)
+}
+
 test "any bytes can be parsed" (bytes: List<u8>) { _ = parse(bytes) }
 
 // A contact with the same station as `first`, that differs from it in one field.
