@@ -35,6 +35,19 @@ test "entries that are exactly alike get a flag each" {
   expect Set.of(check(run + mult)).size == 2
 }
 
+test "a second copy keeps its flag when other entries come, go or move" {
+  twin = entry(1m, "A")
+  other = entry(0m, "B")
+  run = contacts_of("run", 0s, [entry(0m, "A")])
+  before = check(run + contacts_of("mult", 0s, [other, twin, twin]))
+  expect before.map(flag => flag.contact.occurrence) == [1, 2]
+
+  edited: List<List<Entry>> = [[twin, twin], [twin, other, twin], [other, other, twin, twin]]
+  for entries in edited {
+    expect check(run + contacts_of("mult", 0s, entries)) == before
+  }
+}
+
 // Few values, so that contacts often tie, repeat and land on the ten minutes.
 table Seat | fast_minutes: Int {
   run      | 0
