@@ -30,14 +30,21 @@ spec fn flag_for(contacts: [Contact], i: Int) -> Flag {
   Flag { rule: :band_change, contact: contacts[i], cause: contacts[last_change(contacts, i)] }
 }
 
-internal fn find(contacts: [Contact]) -> List<Flag> {
-  claim every i in 0..contacts.size {
-    if changes_too_soon(contacts, i) { result.has(flag_for(contacts, i)) }
+// Whether the rule calls for this flag, with this cause.
+internal spec fn is_due(contacts: [Contact], flag: Flag) -> Bool {
+  opaque
+
+  any i in 0..contacts.size {
+    changes_too_soon(contacts, i) and flag == flag_for(contacts, i)
   }
+}
+
+internal fn find(contacts: [Contact]) -> List<Flag> {
+  claim every flag: Flag { result.has(flag) == is_due(contacts, flag) }
 
   claim every flag in result {
-    any i in 0..contacts.size {
-      changes_too_soon(contacts, i) and flag == flag_for(contacts, i)
+    flag.rule == :band_change and any i in 0..contacts.size {
+      flag.contact == contacts[i] and any j in 0..i { flag.cause == contacts[j] }
     }
   }
 

@@ -70,7 +70,22 @@ spec fn is_original(contacts: [Contact], i: Int, original: Size?) -> Bool {
   }
 }
 
+// Whether the rule calls for this flag: its cause is the first contact that the flagged one
+// repeats.
+internal spec fn is_due(contacts: [Contact], flag: Flag) -> Bool {
+  opaque
+
+  flag.rule == :duplicate and any i in 0..contacts.size {
+    flag.contact == contacts[i] and any j in 0..i {
+      flag.cause == contacts[j]
+        and repeats(contacts[i], contacts[j])
+        and every k in 0..j { not repeats(contacts[i], contacts[k]) }
+    }
+  }
+}
+
 internal fn find(contacts: [Contact]) -> List<Flag> {
+  claim every flag: Flag { result.has(flag) == is_due(contacts, flag) }
   claim every i in 0..contacts.size {
     if any j in 0..i { repeats(contacts[i], contacts[j]) } {
       any flag in result { flag.contact == contacts[i] }

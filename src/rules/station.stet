@@ -56,8 +56,81 @@ spec fn is_contact_for(contact: Contact, position: Str, fast_by: Duration) -> Bo
   contact.position == position and contact.at == contact.entry.logged_at - fast_by
 }
 
+// The order in which the rules take contacts.
+spec fn precedes(a: Contact, b: Contact) -> Bool {
+  a.at < b.at or (a.at == b.at and a.position < b.position)
+}
+
+// A position's contacts with the same time stay in its log's order.
+fn timeline_of(contacts: [Contact]) -> List<Contact> {
+  claim is_permutation(result, contacts)
+  claim every j in 0..result.size {
+    every i in 0..j { not precedes(result[j], result[i]) }
+  }
+
+  claim keeps_ties(result, contacts, (a, b) => precedes(a, b))
+
+  contacts.sorted_by(contact => (contact.at, contact.position[..]))
+}
+
+// Each position is held to the ten minutes by its own contacts alone.
+spec fn is_early_change(timeline: [Contact], flag: Flag) -> Bool {
+  band_changes.is_due(timeline.filter(own => own.position == flag.contact.position), flag)
+}
+
+spec fn is_own_change(timeline: [Contact], flag: Flag) -> Bool {
+  flag.rule == :band_change
+    and timeline.has(flag.contact)
+    and timeline.has(flag.cause)
+    and flag.cause.position == flag.contact.position
+    and flag.cause.at <= flag.contact.at
+}
+
+fn early_changes(timeline: [Contact]) -> List<Flag> {
+  proved require every j in 0..timeline.size {
+    every i in 0..j { timeline[i].at <= timeline[j].at }
+  }
+
+  claim every flag: Flag { result.has(flag) == is_early_change(timeline, flag) }
+  claim every flag in result { is_own_change(timeline, flag) }
+
+  by_position = timeline.group_by(contact => copy contact.position)
+  var flags = List<Flag>()
+  for position, own in by_position {
+    invariant every flag: Flag {
+      flags.has(flag) == (is_early_change(timeline, flag) and not _rest.has(flag.contact.position))
+    }
+
+    invariant every flag in flags { is_own_change(timeline, flag) }
+
+    prove identical(own, timeline.filter(contact => contact.position == position))
+    prove every flag: Flag {
+      if flag.contact.position == position {
+        is_early_change(timeline, flag) == band_changes.is_due(own, flag)
+      }
+    }
+
+    flags.append(band_changes.find(own))
+  }
+
+  flags
+}
+
 // Returns every flag, in the order of the flagged contacts' times.
 pub fn check(contacts: [Contact]) -> List<Flag> uses nothing {
+  // The flags are exactly those that the two rules call for, each with its cause.
+  claim every flag: Flag {
+    result.has(flag)
+      == (duplicates.is_due(timeline_of(contacts), flag)
+        or is_early_change(timeline_of(contacts), flag))
+  }
+
+  // Nobody is blamed for a later contact, or for another position's time on a band.
+  claim every flag in result {
+    flag.cause.at <= flag.contact.at
+      and (flag.rule == :band_change) == (flag.cause.position == flag.contact.position)
+  }
+
   // No flag outlives a contact that it depends on.
   claim every flag in result { contacts.has(flag.contact) and contacts.has(flag.cause) }
 
@@ -72,14 +145,11 @@ pub fn check(contacts: [Contact]) -> List<Flag> uses nothing {
     }
   }
 
-  // The sort is stable, so a position's contacts with the same time stay in its log's order.
-  timeline = contacts.sorted_by(contact => (contact.at, contact.position[..]))
+  claim every i in 1..result.size { result[i - 1].contact.at <= result[i].contact.at }
 
+  timeline = timeline_of(contacts)
   var flags = duplicates.find(timeline)
-  for _, own in timeline.group_by(contact => copy contact.position) {
-    flags.append(band_changes.find(own))
-  }
-
+  flags.append(early_changes(timeline))
   flags.sort_by(flag => flag.contact.at)
   flags
 }
