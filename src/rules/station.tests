@@ -1,5 +1,5 @@
 import ../logs/band { Band }
-import ./contact { Rule }
+import ./model { Logged, Made, Problem, Seat }
 
 fn entry(after: Duration, call: Str, band: Band = :m20) -> Entry {
   Entry.new(Moment.epoch() + after, call, band, "CW")
@@ -48,69 +48,32 @@ test "a second copy keeps its flag when other entries come, go or move" {
   }
 }
 
-// Few values, so that contacts often tie, repeat and land on the ten minutes.
-table Seat | fast_minutes: Int {
-  run      | 0
-  mult     | 5
-  spare    | -5
+fn entry_of(logged: Logged) -> Entry {
+  band: Band = if logged.is_on_40m { :m40 } else { :m20 }
+  Entry.new(Moment.epoch() + 5m * logged.step, logged.call.typed, band, logged.mode())
 }
 
-table Call | typed: Str | station: Int {
-  upper    | "K1A"      | 1
-  padded   | " k1a "    | 1
-  other    | "G4B"      | 2
-}
-
-data Logged { seat: Seat, step: Step, call: Call, is_on_40m: Bool, is_phone: Bool }
-type Step = Int where 0 <= it <= 6
-
-fn Logged.minute(self) -> Int { @step * 5 - @seat.fast_minutes }
-
-fn Logged.entry(self) -> Entry {
-  band: Band = if @is_on_40m { :m40 } else { :m20 }
-  Entry.new(Moment.epoch() + 5m * @step, @call.typed, band, if @is_phone { "SSB" } else { "CW" })
-}
-
-// The rules in the spec's words, on one contact and those that came before it.
-fn broken_rules(logged: Logged, before: [Logged]) -> List<Rule> {
-  var rules = List<Rule>()
-  own = before.filter(other => other.seat == logged.seat)
-  if own.last() is some(previous) and previous.is_on_40m != logged.is_on_40m {
-    var arrival = own.size - 1
-    while arrival > 0 and own[arrival - 1].is_on_40m == previous.is_on_40m { arrival -= 1 }
-    if logged.minute() - own[arrival].minute() < 10 { rules.push(:band_change) }
+fn as_made(contact: Contact) -> Made {
+  Made {
+    log_name: contact.position,
+    minute: (contact.at - Moment.epoch()) / 1m,
+    call: contact.entry.call,
+    band: contact.entry.band.label,
+    mode: contact.entry.mode,
+    nth: contact.occurrence,
   }
-
-  for other in before {
-    if other.seat != logged.seat
-        and other.call.station == logged.call.station
-        and other.is_on_40m == logged.is_on_40m
-        and other.is_phone == logged.is_phone {
-      rules.push_unique(:duplicate)
-    }
-  }
-
-  rules
 }
 
-test "flags the same contacts as a plain model" (all: List<Logged>) {
-  var expected = Map<(Rule, Text, Int, Entry), Int>(), found = Map<(Rule, Text, Int, Entry), Int>()
-  in_order = all.sorted_by(logged => (logged.minute(), logged.seat.name))
-  for i, logged in in_order {
-    for rule in broken_rules(logged, in_order[..i]) {
-      expected.increment((rule, logged.seat.name, logged.minute(), logged.entry()))
-    }
-  }
-
+test "flags the same contacts as a plain model, with the same causes" (all: List<Logged>) {
   contacts = Seat.all.flat_map(seat => {
-    entries = all.filter(logged => logged.seat == seat).map(logged => logged.entry())
-    contacts_of(seat.name, 1m * seat.fast_minutes, entries)
+    entries = all.filter(logged => logged.seat == seat).map(logged => entry_of(logged))
+    contacts_of(seat.log_name, 1m * seat.fast_minutes, entries)
   })
 
-  for Flag { rule, contact, .. } in check(contacts) {
-    minute = (contact.at - Moment.epoch()) / 1m
-    found.increment((rule, contact.position, minute, contact.entry))
-  }
+  found = check(contacts).map(flag => {
+    Problem { rule: flag.rule.name, contact: as_made(flag.contact), cause: as_made(flag.cause) }
+  })
 
-  expect found == expected
+  expected = model.problems(all)
+  expect Set.of(found) == Set.of(expected) and found.size == expected.size
 }
