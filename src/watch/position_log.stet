@@ -45,10 +45,12 @@ pub fn PositionLog.offer(
   is_closed: Bool,
   now: MonotonicTime,
 ) -> Verdict uses nothing {
-  // No contact is dropped by the first reading that lacks it, or within two seconds of that.
+  // No contact is dropped by the first reading that lacks it, or before its time is up.
   claim every contact in old @contacts {
     @contacts.has(contact)
-      or (old @doubt is some(doubt) and doubt.lost.has(contact) and now - doubt.since >= 2s)
+      or (old @doubt is some(doubt)
+        and doubt.lost.has(contact)
+        and now - doubt.since >= time_to_wait(reading, is_closed))
   }
 
   // A doubt is never dated earlier than the first of the readings in a row that raised it.
@@ -57,6 +59,37 @@ pub fn PositionLog.offer(
       or (old @doubt is some(earlier)
         and earlier.lost == doubt.lost
         and earlier.since == doubt.since)
+  }
+
+  // Once a reading is out of doubt, the log is what was read. So every edit takes effect.
+  claim if @doubt is none {
+    is_read_from(@contacts, reading, old self)
+      and @warnings == warnings_for(@position.name, reading)
+  }
+
+  // Until then nothing changes, and the caller is asked to come back when the time is up.
+  claim if @doubt is some(doubt) {
+    @contacts == old @contacts
+      and @warnings == old @warnings
+      and result is :read_again_at(time)
+      and time == doubt.since + time_to_wait(reading, is_closed)
+  }
+
+  claim (result is :read_again_at(_)) == (@doubt is not none)
+  claim (result == :believed) == (@contacts != old @contacts or @warnings != old @warnings)
+  claim @position == old @position
+
+  // Only the loss of a contact is doubted, and only until the same loss has lasted long enough.
+  claim if @doubt is some(doubt) {
+    not doubt.lost.is_empty()
+      and (every contact: Contact {
+        doubt.lost.has(contact)
+          == (@contacts.has(contact) and not @contacts_in(reading).has(contact))
+      })
+      and (if old @doubt is some(earlier) and earlier.lost == doubt.lost {
+        doubt.since == earlier.since
+      })
+      and now - doubt.since < time_to_wait(reading, is_closed)
   }
 
   contacts = @contacts_in(reading)
@@ -79,7 +112,27 @@ pub fn PositionLog.offer(
   :believed
 }
 
+spec fn time_to_wait(reading: Reading, is_closed: Bool) -> Duration {
+  :parsed(parsed) = reading else return 10s
+  if is_closed and parsed.is_adif and not parsed.is_cut_short() { 2s } else { 10s }
+}
+
+spec fn is_read_from(contacts: [Contact], reading: Reading, before: PositionLog) -> Bool {
+  match reading {
+    :parsed(parsed) => contacts.size == parsed.entries.size and every i in 0..contacts.size {
+      contacts[i].entry == parsed.entries[i]
+        and contacts[i].position == before.position.name
+        and contacts[i].at == parsed.entries[i].logged_at - before.position.fast_by
+        and contacts[i].occurrence == parsed.entries[..i].count_of(parsed.entries[i]) + 1
+    }
+    :missing => contacts.size == 0
+    :unreadable(_) => contacts == before.contacts
+  }
+}
+
 fn PositionLog.contacts_in(self, reading: Reading) -> List<Contact> {
+  claim is_read_from(result, reading, self)
+
   match reading {
     :parsed(parsed) => station.contacts_of(@position.name, @position.fast_by, parsed.entries)
     :missing => []
@@ -92,6 +145,12 @@ fn is_whole(reading: Reading) -> Bool {
 }
 
 fn warnings_for(name: Str, reading: Reading) -> List<Text> {
+  // There's a warning for each record that couldn't be read, or else for a log that couldn't.
+  claim result.size == match reading {
+    :parsed(parsed) => max(parsed.bad_records.size, if parsed.is_adif { 0 } else { 1 })
+    :missing | :unreadable(_) => 1
+  }
+
   match reading {
     :parsed(parsed) if not parsed.is_adif and parsed.bad_records.is_empty() => [
       "{name} is empty, or isn't ADIF",

@@ -71,3 +71,31 @@ test "a log that can't be read keeps its contacts" {
   expect log.offer(:unreadable("denied"), true, now) == :believed
   expect log.calls() == "A B" and log.warnings == ["run.adi can't be read (denied)"]
 }
+
+test "a corrected callsign, date, time, band or mode takes effect" {
+  now = Clock.monotonic()
+  (wrong, right) =
+    each((">A<", ">B<"), ("0109", "0110"), ("1200", "1201"), ("20m", "40m"), ("CW", "FM"))
+  corrected = adif.parse(record("A").replace(wrong, right))
+
+  var log = log_of("A", now)
+  expect log.offer(:parsed(corrected), true, now) == :read_again_at(now + 2s)
+  expect log.offer(:parsed(corrected), true, now + 2s) == :believed
+  expect log.contacts.map(contact => contact.entry) == corrected.entries
+}
+
+test "a new order takes effect at once, since it settles ties" {
+  now = Clock.monotonic()
+  var log = log_of("A B", now)
+  expect log.offer(file("B A"), false, now) == :believed and log.calls() == "B A"
+}
+
+test "one warning takes the place of another, and goes when the record does" {
+  now = Clock.monotonic()
+  var log = log_of("A", now)
+  expect log.offer(file("A", tail: "<MODE:2>CW<EOR>"), true, now) == :believed
+  expect log.warnings == ["run.adi: record 2 has no CALL, so it isn't checked"]
+  expect log.offer(file("A", tail: "<CALL:1>B<EOR>"), true, now) == :believed
+  expect log.warnings == ["run.adi: record 2 has no QSO_DATE, so it isn't checked"]
+  expect log.offer(file("A"), true, now) == :believed and log.warnings.is_empty()
+}
