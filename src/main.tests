@@ -8,7 +8,9 @@ import server/scenarios {
   CommandResult, HostProcess, becomes_true, consistently, main_host, read_file, run_command,
   set_disk_fault, start_command, wait, write_file,
 }
+import ./contest { Change, Contest, Told }
 import ./logs/samples { adif_log, adif_records }
+import ./rules/model { Logged, Seat }
 
 // run.adi leaves 20m too soon, and mult.adi repeats K1ABC.
 const run_log = adif_log(["1200 K1ABC 20m", "1205 G4XY 40m"])
@@ -230,9 +232,11 @@ test "the journal has each flag and warning, with the position and the contacts"
     duplicate =
       "rule=duplicate position=mult.adi at=2027-01-09 12:01:00 call=K1ABC band=20m mode=CW"
         + " cause_position=run.adi cause_at=2027-01-09 12:00:00 cause_call=K1ABC cause_band=20m"
+        + " cause_mode=CW"
     band_change =
       "rule=band_change position=run.adi at=2027-01-09 12:05:00 call=G4XY band=40m mode=CW"
         + " cause_position=run.adi cause_at=2027-01-09 12:00:00 cause_call=K1ABC cause_band=20m"
+        + " cause_mode=CW"
     expect journal_lines().map(line => line.replace("\"", "")) == [
       "info: watching position=run.adi fast_by=0s",
       "info: watching position=mult.adi fast_by=0s",
@@ -242,6 +246,16 @@ test "the journal has each flag and warning, with the position and the contacts"
       "info: flag 1 withdrawn {duplicate}",
       "info: stopped flags=1",
     ]
+  })
+}
+
+test "correcting the mode of a flag's cause doesn't look like one flag raised twice"
+    with scenarios {
+  while_watching(_ => {
+    as_logger(() => io.save("logs/run.adi", run_log.replace("20m <MODE:2>CW", "20m <MODE:2>FM")))
+    wait(3s)
+    expect flag_history() == "1 raised, 2 raised, 1 withdrawn, 2 withdrawn, 3 raised"
+    expect Told.by(journal_lines()).numbers.size == 3
   })
 }
 
@@ -276,6 +290,96 @@ test "positions that save at the same time have each flag raised once" with scen
     )
     wait(1m)
     expect flag_history() == "1 raised, 2 raised, 3 raised"
+  })
+}
+
+// How a log is saved, and how long the outputs may then take to follow.
+table Way        | delay: Duration {
+  by_rename      | 2500ms
+  in_place       | 2500ms
+  slowly         | 2500ms
+  after_a_backup | 2500ms
+  unreported     | 12500ms
+}
+
+fn save_by(way: Way, name: Str, contents: Str) {
+  before = read_file("logs/{name}") else panic("the log is there")
+  match way {
+    :by_rename => as_logger(() => io.save("logs/{name}", contents))
+    :in_place => rewrite_slowly(name, contents, 0, 0s)
+    :slowly => rewrite_slowly(name, contents, min(before.size, contents.size) / 2, 5s)
+    :after_a_backup => as_logger(() => {
+      io.rename("logs/{name}", "logs/copy of {name}")
+      _ = tasks.sleep(3s)
+      io.save("logs/{name}", contents)
+    })
+    :unreported => write_file("logs/{name}", contents)
+  }
+}
+
+fn during(contest: Contest, scene: fn()) {
+  scenarios.run(main, autostart: false, () => {
+    for seat in Seat.all { write_file("logs/{seat.log_name}", contest.adif(seat)) }
+    watcher =
+      start_command("logs run.adi mult.adi spare.adi --fast mult.adi=5m --slow spare.adi=5m")
+    wait(1s)
+    scene()
+
+    // Stopping reads every log afresh, and mustn't find anything that the watch had missed.
+    (history, interim) = (flag_history(), report_body())
+    watcher.signal(:int)
+    expect watcher.wait_for_exit(1s) == 0
+    expect flag_history() == history and report_body() == interim
+  })
+}
+
+fn expect_outputs_for(contest: Contest) {
+  Told.by(journal_lines()).expect_listed(contest.problems(), report_body())
+  expect not report_body().contains("Warning")
+}
+
+fn flag_line_count() -> Int { journal_lines().count(line => line.contains(": flag ")) }
+
+type Opening = List<Logged> where 4 <= it.size <= 12
+type Saves = List<(Change, Way)> where 1 <= it.size <= 10
+
+test "the outputs follow any series of saves" (opening: Opening, saves: Saves) with scenarios {
+  during(Contest.new(opening), () => {
+    var contest = Contest.new(opening)
+    expect_outputs_for(contest)
+    for (change, way) in saves {
+      (before, lines_before) = (contest.problems(), flag_line_count())
+      contest.apply(change)
+      save_by(way, change.seat().log_name, contest.adif(change.seat()))
+      wait(way.delay)
+      expect_outputs_for(contest)
+
+      // No other flag came or went meanwhile.
+      after = contest.problems()
+      expect flag_line_count() - lines_before
+        == before.difference(after).size + after.difference(before).size
+    }
+  })
+}
+
+// Flags may come and go while some saves have settled and others haven't, but none is raised twice.
+test "the outputs follow saves that overlap" (opening: Opening, saves: Saves) with scenarios {
+  during(Contest.new(opening), () => {
+    var contest = Contest.new(opening), versions = List<(Seat, Way, Text)>()
+    for (change, way) in saves {
+      contest.apply(change)
+      versions.push((change.seat(), way, contest.adif(change.seat())))
+    }
+
+    _ = tasks.map(Seat.all, seat => {
+      for (saver, way, contents) in versions {
+        if saver == seat { save_by(way, seat.log_name, contents) }
+        _ = tasks.sleep(700ms)
+      }
+    })
+
+    wait(Way.unreported.delay)
+    expect_outputs_for(contest)
   })
 }
 

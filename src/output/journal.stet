@@ -40,5 +40,6 @@ pub fn log_event(event: Event, number: Int) {
     ("cause_at", "{wording.date_and_time(flag.cause.at)}"),
     ("cause_call", "{wording.call(flag.cause)}"),
     ("cause_band", "{flag.cause.entry.band.label}"),
+    ("cause_mode", "{flag.cause.entry.mode}"),
   ])
 }
