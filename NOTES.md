@@ -31,7 +31,7 @@
 - Flags are remembered and numbered for one run. A restart raises the standing ones again, further down the same log file.
 
 **Changes**
-- New contacts are checked about 0.2 s after they're written. A change that Linux doesn't report, as on a network share, takes up to 2 s more.
+- New contacts are checked about 0.2 s after they're written. A change that Linux doesn't report, as on a network share, takes up to 2 s more. If it also leaves the file's size and time as they were, it's found with the next change, or when the watcher stops.
 - A save that deletes or edits a contact takes effect, as a whole, once the same contacts have been absent for 2 s. That's 10 s if the file is cut short, empty or missing, or isn't known to be closed.
 - A log that stays missing has lost its contacts. One that can't be read keeps them. Both get a warning.
 - A log may be a link, but not to a file outside the folder.

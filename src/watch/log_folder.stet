@@ -141,7 +141,8 @@ fn LogFolder.sweep(edit self) {
   }
 
   for edit file in @files {
-    if file.read_at is not none { continue }
+    // A log in doubt may not be due for ten seconds, and its save could end long before that.
+    if file.read_at is some(time) and time <= now + read_delay { continue }
 
     // A log that's missing or failing is tried again each time, and the read reports why.
     stat = io.stat(file.path_in(@path)) catch _ { none }

@@ -1,3 +1,4 @@
+import file_details
 import system { Disks, FakeDisk }
 import unix { FakeWatch }
 import ../logs/samples { adif_log }
@@ -37,6 +38,83 @@ test "a change that the system doesn't report is found by a sweep" {
   Fs.files["logs/run.adi"] = two_contacts.bytes
   folder.run_for(3s)
   expect folder.sizes() == [2, 1]
+}
+
+fn write_in_place(path: Path, contents: Str) {
+  file = io.open_to_write(path)
+  file.resize(0)
+  file.add(contents)
+}
+
+const corrected = adif_log(["1200 K1ABD 20m"])
+
+test "a sweep finds an edit that keeps the log's length" {
+  Fs.max_watches = 0
+  var folder = open_folder()
+  folder.run_for(1m)
+  expect folder.flags().size == 1
+
+  write_in_place("logs/run.adi", corrected)
+  folder.run_for(12_500ms)
+  expect folder.flags().is_empty()
+}
+
+test "a sweep finds a replacement that keeps the log's length and time" {
+  Fs.max_watches = 0
+  var folder = open_folder()
+  stat = io.stat("logs/run.adi") else panic("the log is there")
+  io.save("logs/run.new", corrected)
+  file_details.set_times("logs/run.new", stat.modified, stat.modified)
+  io.rename("logs/run.new", "logs/run.adi")
+  folder.run_for(12_500ms)
+  expect folder.flags().is_empty()
+}
+
+test "stopping finds an edit that no sweep could" {
+  Fs.max_watches = 0
+  var folder = open_folder()
+  stat = io.stat("logs/run.adi") else panic("the log is there")
+  write_in_place("logs/run.adi", corrected)
+  file_details.set_times("logs/run.adi", stat.modified, stat.modified)
+  folder.stop()
+  expect folder.flags().is_empty() and folder.warnings().is_empty()
+}
+
+test "a sweep that catches half of a save doesn't hold up the rest" {
+  Fs.max_watches = 0
+  var folder = open_folder()
+  write_in_place("logs/run.adi", two_contacts[..30])
+  folder.run_for(2500ms)
+  expect folder.files[0].log.is_in_doubt()
+
+  write_in_place("logs/run.adi", two_contacts)
+  folder.run_for(2300ms)
+  expect folder.sizes() == [2, 1]
+}
+
+test "a sweep doesn't make a closed log wait as if it were open" {
+  var folder = open_folder()
+  folder.run_for(1s + 100ms * each(0..20))
+  io.save("logs/run.adi", corrected)
+  folder.run_for(2300ms)
+  expect folder.flags().is_empty()
+}
+
+test "a log may be a link, but not to a file outside the folder" {
+  var folder = open_folder()
+  io.rename("logs/run.adi", "logs/real")
+  file_details.make_symlink("real", "logs/run.adi")
+  folder.run_for(3s)
+  io.save("logs/real", two_contacts)
+  folder.run_for(3s)
+  expect folder.sizes() == [2, 1] and folder.warnings().is_empty()
+
+  io.save("outside", adif_log([]))
+  io.remove("logs/run.adi")
+  file_details.make_symlink("../outside", "logs/run.adi")
+  folder.run_for(1m)
+  expect folder.sizes() == [2, 1]
+  expect folder.warnings() == ["run.adi can't be read (access is denied)"]
 }
 
 test "the logs are followed even if the system has no watches left" {
