@@ -40,4 +40,5 @@
 **Outputs**
 - SIGTERM and SIGHUP stop the watcher as Ctrl-C does. It reads every log again, and waits up to 15 s for saves under way. A second Ctrl-C kills it, and leaves the interim report.
 - The log file is added to, and the report is replaced. If either can't be written at startup, the watcher exits. Later it warns and keeps trying, and exits with 1 if it still can't at the end.
+- At startup, an output is refused if it's one of the logs under any name. While a log links to a missing file, so is an output that would be a new file in the folder.
 - If standard output isn't a terminal, it gets a line for each change. Closing it doesn't stop the watch.

@@ -21,6 +21,10 @@ fn is_dangling_link(path: Path) -> Bool {
   io.stat(path) is none and io.stat_no_follow(path) is not none
 }
 
+fn is_new_in(path: Path, folder: Path) -> Bool {
+  not io.exists(path) and io.is_within(path, folder)
+}
+
 fn clash(outputs: Outputs, folder: Path, logs: [Text]) -> LogLine? {
   // Such a link could lead to a log that its position hasn't created yet.
   if is_dangling_link(outputs.report) or is_dangling_link(outputs.journal) {
@@ -32,6 +36,12 @@ fn clash(outputs: Outputs, folder: Path, logs: [Text]) -> LogLine? {
     log: Path = "{folder}/{name}"
     if would_overwrite(outputs.report, log) { return "--report can't be one of the LOGs" }
     if would_overwrite(outputs.journal, log) { return "--log can't be one of the LOGs" }
+
+    // Such a link could lead to the file that an output is about to create.
+    if is_dangling_link(log)
+        and (is_new_in(outputs.report, folder) or is_new_in(outputs.journal, folder)) {
+      return "--report and --log can't be new files in FOLDER while a LOG links to a missing file"
+    }
   }
 
   none

@@ -111,6 +111,45 @@ test "an output can't reach a log through a link" with scenarios {
   })
 }
 
+test "an output can't be another name for a log" with scenarios {
+  at_station(() => {
+    as_logger(() => file_details.make_hard_link("logs/{each("run.adi", "mult.adi")}", "twin"))
+    refusal =
+      run_command("logs run.adi mult.adi {each("--log", "--report", "--once --report")} twin")
+    expect refusal.exit_code == 2 and refusal.stderr.contains("can't be one of the LOGs")
+    expect read_file("logs/run.adi") == run_log and read_file("logs/mult.adi") == mult_log
+  })
+}
+
+test "an output can't be where a log's link leads, even before that's there" with scenarios {
+  at_station(() => {
+    target: Path = each("run.adi", "later")
+    as_logger(() => file_details.make_symlink(target, "logs/link.adi"))
+    expect run_command(
+      "logs link.adi {each("--log", "--report")} logs/{target.display()}"
+    ).exit_code == 2
+    expect read_file("logs/run.adi") == run_log and read_file("logs/later") is none
+  })
+}
+
+test "a log's link needn't lead anywhere yet, if no output could become its file" with scenarios {
+  at_station(() => {
+    as_logger(() => file_details.make_symlink("later", "logs/link.adi"))
+    write_file("logs/report", "")
+    expect run_command("--once logs link.adi{each("", " --report logs/report")}").exit_code == 0
+  })
+}
+
+test "the outputs may be in the folder, beside the logs" with scenarios {
+  at_station(() => {
+    watcher = start_command("logs run.adi mult.adi --log logs/flags --report logs/report")
+    wait(1m)
+    watcher.signal(:int)
+    expect watcher.wait_for_exit(1s) == 0 and read_file("logs/flags")?.count(" raised ") == 2
+    expect read_file("logs/run.adi") == run_log and read_file("logs/mult.adi") == mult_log
+  })
+}
+
 test "the folder has to be there" with scenarios {
   at_station(() => {
     expect run_command("nowhere run.adi")
