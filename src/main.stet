@@ -6,14 +6,29 @@ import ./options { Options }
 import ./output/report
 import ./rules/board { Board }
 import ./session { Outputs }
-import ./watch/log_folder { LogFolder }
+import ./watch/log_folder { LogFolder, log_path }
 import ./watch/position_log { Position }
 
 // Enough for the last saves to settle, and for the report to be written.
 const time_to_stop = 1m
 
+// The report and the journal are all that's ever written, and only once `clash` has passed them.
+claim never uses files except [files.read, io.save, io.append_lines]
+
+claim before io.save(path, _, _) {
+  any clash(outputs, _, _) returned none { identical(path, outputs.report) }
+}
+
+claim before io.append_lines(path, _, _, _) {
+  any clash(outputs, _, _) returned none { identical(path, outputs.journal) }
+}
+
 // Whether writing to `output` would change `other`, even if neither is there yet.
 fn would_overwrite(output: Path, other: Path) -> Bool {
+  claim if succeeds and not result {
+    io.is_within(output, other) returned false and io.is_same_file(output, other) returned false
+  }
+
   io.is_within(output, other) or io.is_same_file(output, other)
 }
 
@@ -26,6 +41,13 @@ fn is_new_in(path: Path, folder: Path) -> Bool {
 }
 
 fn clash(outputs: Outputs, folder: Path, logs: [Text]) -> LogLine? {
+  claim if succeeds and result is none {
+    every name in logs {
+      would_overwrite(outputs.report, log_path(folder, name)) returned false
+        and would_overwrite(outputs.journal, log_path(folder, name)) returned false
+    }
+  }
+
   // Such a link could lead to a log that its position hasn't created yet.
   if is_dangling_link(outputs.report) or is_dangling_link(outputs.journal) {
     return "--report and --log can't be links to a missing file"
@@ -33,7 +55,7 @@ fn clash(outputs: Outputs, folder: Path, logs: [Text]) -> LogLine? {
 
   if would_overwrite(outputs.report, outputs.journal) { return "--report and --log have to differ" }
   for name in logs {
-    log: Path = "{folder}/{name}"
+    log = log_path(folder, name)
     if would_overwrite(outputs.report, log) { return "--report can't be one of the LOGs" }
     if would_overwrite(outputs.journal, log) { return "--log can't be one of the LOGs" }
 
@@ -55,6 +77,10 @@ fn check_once(path: Path, positions: [Position], report_file: Path) {
 }
 
 fn run(options: Options) -> u8 {
+  claim before clash(_, checked, logs) {
+    identical(checked, options.folder.path()) and logs == options.logs
+  }
+
   folder = options.folder.path()
   outputs = Outputs {
     journal: options.log?.path() else "bandwatch.log",

@@ -182,7 +182,9 @@ fn LogFile.is_named(self, name: [u8]) -> Bool {
   system.decode_file_name(name) == @log.position.name
 }
 
-fn LogFile.path_in(self, folder: Path) -> Path { "{folder}/{@log.position.name}" }
+pub fn log_path(folder: Path, name: Str) -> Path { "{folder}/{name}" }
+
+fn LogFile.path_in(self, folder: Path) -> Path { log_path(folder, @log.position.name) }
 
 // Later changes don't put the read off, so a log that never rests is still checked.
 fn LogFile.note_change(edit self, now: MonotonicTime, is_closed: Bool) {
