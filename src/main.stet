@@ -1,5 +1,6 @@
 // bandwatch FOLDER LOG... [--fast LOG=DURATION] [--slow LOG=DURATION] [--once]
 import cli
+import file_watch
 import io
 import sockets
 import ./options { Options }
@@ -12,8 +13,29 @@ import ./watch/position_log { Position }
 // Enough for the last saves to settle, and for the report to be written.
 const time_to_stop = 1m
 
+// Of these, only the first three reach what's in a file.
+claim never uses files except [
+  io.read,
+  io.save,
+  io.append_lines,
+  io.exists,
+  io.stat,
+  io.stat_no_follow,
+  io.is_within,
+  io.is_same_file,
+  io.list_names,
+  file_watch.watch_tree_filtered,
+  file_watch.TreeWatch.next_skipping,
+]
+
+// No file is read but the logs that the captain named, so a temporary copy never is.
+claim before io.read(path, _) {
+  any Options.positions(options) returned _ {
+    any name in options.logs { identical(path, log_path(options.folder.path(), name)) }
+  }
+}
+
 // The report and the journal are all that's ever written, and only once `clash` has passed them.
-claim never uses files except [files.read, io.save, io.append_lines]
 
 claim before io.save(path, _, _) {
   any clash(outputs, _, _) returned none { identical(path, outputs.report) }

@@ -40,6 +40,8 @@ fn every_offset_names_a_log(logs: [Text], offsets: [(Text, Offset)]) -> Bool {
 }
 
 pub fn Options.positions(self) -> List<Position> {
+  claim result.map(position => position.name) == @logs
+
   fast = Map.of_pairs(@fast)
   slow = Map.of_pairs(@slow)
   @logs.map(name => Position { name, fast_by: (fast.get(name) else 0s) - (slow.get(name) else 0s) })

@@ -6,7 +6,7 @@ import ./output/journal { Journal }
 import ./output/report { Stage }
 import ./output/screen { Screen }
 import ./rules/board { Board }
-import ./watch/log_folder { LogFolder }
+import ./watch/log_folder { LogFolder, is_log }
 import ./watch/position_log { Position }
 
 // A screen that nobody is reading mustn't keep the program from ending.
@@ -28,8 +28,12 @@ type Session {
 // Watches until the task is canceled, and then writes the final report. Only the waits and the
 // screen can be canceled, so that stopping never looks like a file that can't be read or written.
 pub fn run(folder: Path, positions: [Position], outputs: Outputs) {
+  claim before io.read(path, _) { is_log(path, folder, positions) }
+
   var session = tasks.uncanceled(forever, () => Session.start(folder, positions, outputs))
   while not tasks.is_canceled() {
+    invariant session.folder.watches(folder, positions)
+
     session.show()
     session.folder.wait()
     tasks.uncanceled(forever, () => session.step())

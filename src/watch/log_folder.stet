@@ -39,9 +39,14 @@ pub type LogFolder {
   sweep_at: MonotonicTime,
   has_stopped: Bool = false,
 }
+  // No file joins or leaves the logs that were named at startup.
+  claim every method { @watches(old @path, (old self).positions()) }
 
 // Starts watching, and reads every log. Only the folder itself has to be there.
 pub fn LogFolder.open(path: Path, positions: [Position]) -> LogFolder {
+  claim before io.read(read, _) { is_log(read, path, positions) }
+  claim if succeeds { result.watches(path, positions) }
+
   _ = io.list_names(path)
 
   now = Clock.monotonic()
@@ -49,6 +54,16 @@ pub fn LogFolder.open(path: Path, positions: [Position]) -> LogFolder {
   var folder = LogFolder { path, files, watch: none, sweep_at: now }
   _ = folder.refresh()
   folder
+}
+
+pub spec fn is_log(path: Path, folder: Path, positions: [Position]) -> Bool {
+  any position in positions { identical(path, log_path(folder, position.name)) }
+}
+
+spec fn LogFolder.positions(self) -> [Position] { @files.map(file => file.log.position) }
+
+pub spec fn LogFolder.watches(self, path: Path, positions: [Position]) -> Bool {
+  identical(@path, path) and @positions() == positions
 }
 
 pub fn LogFolder.flags(self) -> List<Flag> {
@@ -112,6 +127,14 @@ fn LogFolder.note(edit self, change: unix.Change) {
 // Reads the logs that have changed. Returns true if the contacts, the warnings or the ignored files
 // now differ.
 pub fn LogFolder.refresh(edit self) -> Bool {
+  claim before io.read(read, _) { is_log(read, old @path, (old self).positions()) }
+
+  // No change to a log goes unannounced.
+  claim result or every i in 0..@files.size {
+    @files[i].log.contacts == (old @files)[i].log.contacts
+      and @files[i].log.warnings == (old @files)[i].log.warnings
+  }
+
   var has_news = false
   if Clock.monotonic() >= @sweep_at {
     @sweep()
@@ -165,6 +188,8 @@ fn LogFolder.list_ignored(edit self) -> Bool {
 
 // Reads every log a last time, and waits for any save that's under way.
 pub fn LogFolder.stop(edit self) {
+  claim before io.read(read, _) { is_log(read, old @path, (old self).positions()) }
+
   began = Clock.monotonic()
   @sweep_at = began
   for edit file in @files { file.read_at = began }
