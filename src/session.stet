@@ -6,6 +6,7 @@ import ./output/journal { Journal }
 import ./output/report { Stage }
 import ./output/screen { Screen }
 import ./rules/board { Board }
+import ./rules/contact { Flag }
 import ./watch/log_folder { LogFolder, is_log }
 import ./watch/position_log { Position }
 
@@ -63,6 +64,8 @@ fn Session.start(folder: Path, positions: [Position], outputs: Outputs) -> Sessi
 
 // During the contest, a failed save doesn't stop the watch. It's tried again at each step.
 fn Session.step(edit self) {
+  claim after LogFolder.refresh returned true { Session.check called }
+
   has_news = @folder.refresh()
   if has_news { @check() }
   if has_news or @save_failure is not none {
@@ -82,6 +85,10 @@ fn Session.show(edit self) {
 }
 
 fn Session.finish(edit self) {
+  // The final report is of the logs' last reading.
+  claim before Session.save(_, _) { Session.check called }
+  claim before Session.check(_) { LogFolder.stop called }
+
   @folder.stop()
   @check()
   with Log = edit @journal { logging.info("stopped", [("flags", "{@board.live.size}")]) }
@@ -90,6 +97,14 @@ fn Session.finish(edit self) {
 }
 
 fn Session.check(edit self) {
+  claim every flag: Flag { @board.live.has(flag) == @folder.flags().has(flag) }
+
+  // Each change to the live list is logged, and nothing else is.
+  claim any Board.update returned events {
+    journal.log_event.calls.size == events.size
+      and every event in events { journal.log_event(event, _) called }
+  }
+
   events = @board.update(@folder.flags())
   warnings = Set.of(@folder.warnings())
   with Log = edit @journal {
@@ -100,6 +115,9 @@ fn Session.check(edit self) {
     }
 
     for event in events {
+      invariant journal.log_event.calls.size == events.size - _rest.size()
+      invariant every done in events { _rest.has(done) or journal.log_event(done, _) called }
+
       number = @board.number_of(event.flag)
       journal.log_event(event, number)
       @screen.announce(event, number)

@@ -71,6 +71,10 @@ pub fn LogFolder.flags(self) -> List<Flag> {
 }
 
 pub fn LogFolder.warnings(self) -> List<Text> {
+  claim every file in @files {
+    every warning in file.log.warnings { result.has(warning) }
+  }
+
   var warnings = List<Text>()
   for file in @files {
     warnings.extend(file.log.warnings)
