@@ -1,7 +1,7 @@
 import file_details
 import system { Disks, FakeDisk }
 import unix { FakeWatch }
-import ../logs/samples { adif_log }
+import ../logs/samples { adif_log, adif_records }
 
 with Fs, Disk, Disks, FileInfo, FileControl = FakeDisk.new(), Watch = FakeWatch.new()
 
@@ -100,6 +100,41 @@ test "a sweep doesn't make a closed log wait as if it were open" {
   expect folder.flags().is_empty()
 }
 
+test "half of a save gets ten seconds if its writer isn't known to be done" {
+  Fs.max_watches = each(0, 10)
+  var folder = open_folder()
+  file = io.open_to_write("logs/run.adi")
+  file.resize(adif_log([]).size)
+  file_details.chmod("logs/run.adi", 0o600)
+  folder.run_for(10s)
+  expect folder.sizes() == [1, 1]
+
+  folder.run_for(2500ms)
+  expect folder.sizes() == [0, 1] and file.size() > 0
+}
+
+test "a log that never rests is still read" {
+  var folder = open_folder()
+  for i in 0..10 {
+    io.append_lines("logs/run.adi", adif_records(["1201 K{i} 20m"]))
+    folder.run_for(100ms)
+  }
+
+  expect folder.sizes()[0] >= 8
+}
+
+test "a watch that fails is replaced" {
+  var folder = open_folder()
+  Watch.read.answer_next(:failed(:denied))
+  folder.wait()
+  expect folder.watch is none
+
+  folder.run_for(3s)
+  io.save("logs/run.adi", two_contacts)
+  folder.run_for(300ms)
+  expect folder.sizes() == [2, 1]
+}
+
 test "a log may be a link, but not to a file outside the folder" {
   var folder = open_folder()
   io.rename("logs/run.adi", "logs/real")
@@ -148,6 +183,19 @@ test "a log that can't be read is tried until it can" {
   Fs.denied = []
   folder.run_for(3s)
   expect folder.sizes() == [2, 1] and folder.warnings().is_empty()
+}
+
+test "a log that goes while it can't be read loses its contacts" {
+  Fs.max_watches = 0
+  var folder = open_folder()
+  Fs.denied = ["logs/run.adi"]
+  folder.run_for(3s)
+  expect folder.warnings() == ["run.adi can't be read (access is denied)"]
+
+  Fs.denied = []
+  io.remove("logs/run.adi")
+  folder.run_for(12_500ms)
+  expect folder.sizes() == [0, 1] and folder.warnings() == ["run.adi is missing"]
 }
 
 test "stopping gives up on a log that never settles, and says so" {
