@@ -152,7 +152,7 @@ test "the outputs may be in the folder, beside the logs" with scenarios {
 
 test "the folder has to be there" with scenarios {
   at_station(() => {
-    expect run_command("nowhere run.adi")
+    expect run_command("nowhere run.adi{each("", " --once")}")
       == CommandResult { exit_code: 1, stderr: "bandwatch: \"nowhere\": no such file or folder\n" }
   })
 }
@@ -499,6 +499,57 @@ test "a small terminal says how many flags don't fit" with scenarios {
       3  12:06:00  run.adi   W1AW  20m   CW …
       … and 2 more in the report
       """
+  })
+}
+
+test "a terminal says how many warnings don't fit, and still shows the flags" with scenarios {
+  at_station(() => {
+    for _ in 0..5 { append("mult.adi", "1202 W1AW 21m") }
+    watcher = start_command("logs run.adi mult.adi", has_terminal: true)
+    watcher.resize(80, 10)
+    wait(3s)
+    expect screen_of(watcher, 80, 10) == """
+      1 early band change, 1 duplicate (Ctrl-C stops, and writes the final report)
+      Contacts: run.adi 2, mult.adi 1
+      Warning: mult.adi: record 2 has an invalid BAND, so it isn't checked
+      Warning: mult.adi: record 3 has an invalid BAND, so it isn't checked
+      … and 3 more in the report
+
+      #  UTC       Position  Call   Band  Mode  Problem
+      2  12:05:00  run.adi   G4XY   40m   CW    left 20m after 5:00, arrived 12:00:00
+      1  12:01:00  mult.adi  K1ABC  20m   CW    duplicate of run.adi at 12:00:00
+      """
+    expect report_body().count("Warning: ") == 5
+  })
+}
+
+test "a warning is printed and logged each time that it comes back" with scenarios {
+  while_watching(watcher => {
+    for band in ["21m", "20m", "21m"] {
+      save("mult.adi", ["1201 K1ABC {band}"])
+      wait(3s)
+    }
+
+    warning = "mult.adi: record 1 has an invalid BAND, so it isn't checked"
+    expect watcher.stdout().count("Warning: {warning}\n") == 2
+    expect journal_lines().count(line => line.contains(warning)) == 2
+  })
+}
+
+test "a journal that can't be written is on the screen, and the report keeps up" with scenarios {
+  at_station(() => {
+    watcher = start_command("logs run.adi mult.adi", has_terminal: true)
+    wait(1s)
+    as_logger(() => file_details.chmod("bandwatch.log", 0o400))
+    append("mult.adi", "1230 G4XY 40m")
+    wait(1s)
+    expect screen_of(watcher).contains("Warning: can't write \"bandwatch.log\"")
+    expect has_totals("1 early band change, 2 duplicates")
+
+    as_logger(() => file_details.chmod("bandwatch.log", 0o600))
+    wait(3s)
+    expect not screen_of(watcher).contains("Warning")
+    expect flag_history() == "1 raised, 2 raised, 3 raised"
   })
 }
 
