@@ -18,6 +18,31 @@ test "how a program spells a record makes no difference" {
   expect parse(respelled) == parse(first)
 }
 
+test "FREQ gives each contest band from edge to edge, and no further" {
+  edges: List<(Band, Int, Int)> = [
+    (:m160, 1_800, 2_000),
+    (:m80, 3_500, 4_000),
+    (:m40, 7_000, 7_300),
+    (:m20, 14_000, 14_350),
+    (:m15, 21_000, 21_450),
+    (:m10, 28_000, 29_700),
+    (:m6, 50_000, 54_000),
+    (:m2, 144_000, 148_000),
+  ]
+  for (band, low_khz, high_khz) in edges {
+    for khz in [low_khz - 1, low_khz, high_khz, high_khz + 1] {
+      mhz = "{khz / 1000}.{(khz % 1000).zero_pad(3)}"
+      parsed = parse(first.replace("<BAND:3>20m", "<FREQ:{mhz.size}>{mhz}"))
+      expect (parsed.entries.first()?.band == band) == (low_khz <= khz <= high_khz)
+    }
+  }
+}
+
+test "BAND comes before FREQ, and SUBMODE isn't compared" {
+  extra = each("<FREQ:3>7.1", "<FREQ:5>14025", "<SUBMODE:3>PCW")
+  expect parse(extra + first) == parse(first)
+}
+
 test "a value may look like a tag, and needn't be UTF-8 unless the rules need it" {
   expect parse(concat(["<COMMENT:14><EOR><CALL:1>X<NAME:1>", [0xe9], first])) == parse(first)
   expect parse(concat(["<CALL:1>", [0xe9], "<EOR>"])).bad_records[0].fault == :invalid(:call)
