@@ -104,6 +104,8 @@ fn early_changes(timeline: [Contact]) -> List<Flag> {
     invariant every flag in flags { is_own_change(timeline, flag) }
 
     prove identical(own, timeline.filter(contact => contact.position == position))
+
+    // So this group alone decides which flags its position gets.
     prove every flag: Flag {
       if flag.contact.position == position {
         is_early_change(timeline, flag) == band_changes.is_due(own, flag)
