@@ -129,6 +129,11 @@ fn Record.add(edit self, name: [u8], value: [u8]) {
     }
   }
 
+  // Nor is one ignored.
+  claim if Field.all.first_where(each => name.equals_no_case_ascii(each.tag)) is some(field) {
+    @values.get(field) is some(kept) and kept == value
+  }
+
   claim if old @repeated is not none { @repeated is not none }
 
   @is_begun = true
