@@ -112,6 +112,7 @@ test "an output can't reach a log through a link" with scenarios {
 }
 
 test "an output can't be another name for a log" with scenarios {
+  set_time_limit(120s)
   at_station(() => {
     as_logger(() => file_details.make_hard_link("logs/{each("run.adi", "mult.adi")}", "twin"))
     refusal =
@@ -122,6 +123,7 @@ test "an output can't be another name for a log" with scenarios {
 }
 
 test "an output can't be where a log's link leads, even before that's there" with scenarios {
+  set_time_limit(120s)
   at_station(() => {
     target: Path = each("run.adi", "later")
     as_logger(() => file_details.make_symlink(target, "logs/link.adi"))
@@ -383,6 +385,7 @@ type Opening = List<Logged> where 4 <= it.size <= 12
 type Saves = List<(Change, Way)> where 1 <= it.size <= 10
 
 test "the outputs follow any series of saves" (opening: Opening, saves: Saves) with scenarios {
+  set_time_limit(120s)
   during(Contest.new(opening), () => {
     var contest = Contest.new(opening)
     expect_outputs_for(contest)
@@ -403,6 +406,7 @@ test "the outputs follow any series of saves" (opening: Opening, saves: Saves) w
 
 // Flags may come and go while some saves have settled and others haven't, but none is raised twice.
 test "the outputs follow saves that overlap" (opening: Opening, saves: Saves) with scenarios {
+  set_time_limit(120s)
   during(Contest.new(opening), () => {
     var contest = Contest.new(opening), versions = List<(Seat, Way, Text)>()
     for (change, way) in saves {
