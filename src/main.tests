@@ -433,6 +433,25 @@ test "an output that can't be written is found at the start" with scenarios {
   })
 }
 
+test "a report that's made a link to a log during the contest isn't written" with scenarios {
+  while_watching(watcher => {
+    as_logger(() => {
+      io.remove("bandwatch-report.txt")
+      file_details.make_symlink("logs/run.adi", "bandwatch-report.txt")
+    })
+
+    append("mult.adi", "1230 G4XY 40m")
+    wait(3s)
+    expect read_file("logs/run.adi") == run_log
+    expect watcher.stdout().contains("Warning: can't write \"bandwatch-report.txt\"")
+    expect flag_history() == "1 raised, 2 raised, 3 raised"
+
+    as_logger(() => io.remove("bandwatch-report.txt"))
+    wait(3s)
+    expect has_totals("1 early band change, 2 duplicates")
+  })
+}
+
 test "a full disk doesn't stop the watch, and the outputs catch up" with scenarios {
   while_watching(watcher => {
     append("mult.adi", "1230 G4XY 40m")
