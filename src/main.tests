@@ -452,6 +452,59 @@ test "a report that's made a link to a log during the contest isn't written" wit
   })
 }
 
+// The ways in which two names can come to mean one file.
+type Join = link_to_log | link_to_future_log | hard_link | link_from_log | link_to_future_output
+
+fn join(how: Join, output: Str) {
+  path: Path = "logs/{output}"
+  as_logger(() => {
+    if how is not :link_from_log { io.remove(path) }
+    match how {
+      :link_to_log => file_details.make_symlink("run.adi", path)
+      :link_to_future_log => file_details.make_symlink("spare.adi", path)
+      :hard_link => file_details.make_hard_link("logs/run.adi", path)
+      :link_from_log | :link_to_future_output => {
+        file_details.make_symlink("./{output}", "logs/spare.adi")
+      }
+    }
+  })
+}
+
+test "no log changes, however an output is joined to one during the contest" with scenarios {
+  set_time_limit(120s)
+  (how, output) = (each(Join.all), each("flags", "report"))
+  at_station(() => {
+    watcher = start_command("logs run.adi mult.adi spare.adi --log logs/flags --report logs/report")
+    wait(1s)
+    join(how, output)
+    spare_log = read_file("logs/spare.adi")
+
+    append("mult.adi", "1230 G4XY 40m")
+    wait(3s)
+    watcher.signal(:int)
+    exit_code = watcher.wait_for_exit(20s)
+    expect read_file("logs/run.adi") == run_log and read_file("logs/spare.adi") == spare_log
+    expect exit_code == 1 and watcher.stderr().contains("logs/{output}")
+  })
+}
+
+test "a log that can't be looked up doesn't hold up the outputs" with scenarios {
+  target: Path = each("../outside", "mult.adi", "run.adi/below")
+  while_watching(watcher => {
+    write_file("outside", mult_log)
+    as_logger(() => {
+      io.remove("logs/mult.adi")
+      file_details.make_symlink(target, "logs/mult.adi")
+    })
+
+    append("run.adi", "1206 W1AW 20m")
+    wait(15s)
+    expect has_totals("2 early band changes") and report_body().contains("Warning: mult.adi")
+    watcher.signal(:int)
+    expect watcher.wait_for_exit(1s) == 0
+  })
+}
+
 test "a full disk doesn't stop the watch, and the outputs catch up" with scenarios {
   while_watching(watcher => {
     append("mult.adi", "1230 G4XY 40m")
