@@ -34,11 +34,11 @@
 - New contacts are checked about 0.2 s after they're written. A change that Linux doesn't report, as on a network share, takes up to 2 s more. If it also leaves the file's size and time as they were, it's found with the next change, or when the watcher stops.
 - A save that deletes or edits a contact takes effect, as a whole, once the same contacts have been absent for 2 s. That's 10 s if the file is cut short, empty or missing, or isn't known to be closed.
 - A log that stays missing has lost its contacts. One that can't be read keeps them. Both get a warning.
-- A log may be a link, but not to a file outside the folder.
+- A log may be a link, but not to a file outside the folder. At startup, a log that can't be looked up, like that one, makes the watcher exit with 1, since it can't be told from the outputs. Later it's a log that can't be read.
 - Other .adi and .adif files in the folder are listed as ignored, on a terminal and in the report, in case a position was forgotten.
 
 **Outputs**
 - SIGTERM and SIGHUP stop the watcher as Ctrl-C does. It reads every log again, and waits up to 15 s for saves under way. A second Ctrl-C kills it, and leaves the interim report.
 - The log file is added to, and the report is replaced. If either can't be written at startup, the watcher exits. Later it warns and keeps trying, and exits with 1 if it still can't at the end.
-- At startup, an output is refused if it's one of the logs under any name. While a log links to a missing file, so is an output that would be a new file in the folder.
+- An output isn't written if it's one of the logs under any name, or a link to a missing file. While a log links to a missing file, nor is an output that would be a new file in the folder. At startup that's a mistake on the command line, and later it's an output that can't be written.
 - If standard output isn't a terminal, it gets a line for each change. Closing it doesn't stop the watch.

@@ -8,6 +8,7 @@ import ./output/report
 import ./rules/board { Board }
 import ./session { Outputs }
 import ./watch/log_folder { LogFolder, log_path }
+import ./watch/overlap { is_dangling_link, may_create_target, would_overwrite }
 import ./watch/position_log { Position }
 
 // Enough for the last saves to settle, and for the report to be written.
@@ -45,21 +46,14 @@ claim before io.append_lines(path, _, _, _) {
   any clash(outputs, _, _) returned none { identical(path, outputs.journal) }
 }
 
-// Whether writing to `output` would change `other`, even if neither is there yet.
-fn would_overwrite(output: Path, other: Path) -> Bool {
-  claim if succeeds and not result {
-    io.is_within(output, other) returned false and io.is_same_file(output, other) returned false
-  }
+// A link may be made at any time, so each save compares its output with the logs afresh.
 
-  io.is_within(output, other) or io.is_same_file(output, other)
+claim before io.save(path, _, _) inside session.Session.save, check_once {
+  any LogFolder.protect_from(_, output) returned _ { identical(path, output) }
 }
 
-fn is_dangling_link(path: Path) -> Bool {
-  io.stat(path) is none and io.stat_no_follow(path) is not none
-}
-
-fn is_new_in(path: Path, folder: Path) -> Bool {
-  not io.exists(path) and io.is_within(path, folder)
+claim before io.append_lines(path, _, _, _) inside session.Session.save {
+  any LogFolder.protect_from(_, output) returned _ { identical(path, output) }
 }
 
 fn clash(outputs: Outputs, folder: Path, logs: [Text]) -> LogLine? {
@@ -81,9 +75,8 @@ fn clash(outputs: Outputs, folder: Path, logs: [Text]) -> LogLine? {
     if would_overwrite(outputs.report, log) { return "--report can't be one of the LOGs" }
     if would_overwrite(outputs.journal, log) { return "--log can't be one of the LOGs" }
 
-    // Such a link could lead to the file that an output is about to create.
-    if is_dangling_link(log)
-        and (is_new_in(outputs.report, folder) or is_new_in(outputs.journal, folder)) {
+    if may_create_target(outputs.report, log, folder)
+        or may_create_target(outputs.journal, log, folder) {
       return "--report and --log can't be new files in FOLDER while a LOG links to a missing file"
     }
   }
@@ -95,7 +88,9 @@ fn check_once(path: Path, positions: [Position], report_file: Path) {
   folder = LogFolder.open(path, positions)
   var board = Board.new()
   _ = board.update(folder.flags())
-  io.save(report_file, report.render(:final, folder, board, Clock.now()))
+  text = report.render(:final, folder, board, Clock.now())
+  folder.protect_from(report_file)
+  io.save(report_file, text)
 }
 
 fn run(options: Options) -> u8 {
@@ -120,16 +115,16 @@ fn run(options: Options) -> u8 {
 
   // A signal is how the contest ends, so it isn't passed on as the exit status.
   (exit_code, _) = sockets.until_signal([:int, :term, :hup], time_to_stop, () => {
-    session.run(folder, options.positions(), outputs) catch e { return report_failure(e) }
+    session.run(folder, options.positions(), outputs) catch e { return report_failure("{e}") }
     0
   })
 
   exit_code
 }
 
-fn report_failure(failure: io.Error) -> u8 { io.report(1, "bandwatch: {failure}") }
+fn report_failure(failure: LogLine) -> u8 { io.report(1, "bandwatch: {failure}") }
 
 fn main() -> u8 {
   options = cli.read<Options>("bandwatch") catch e { return cli.report(e) }
-  run(options) catch e { report_failure(e) }
+  run(options) catch e { report_failure("{e}") }
 }

@@ -464,7 +464,8 @@ fn join(how: Join, output: Str) {
       :link_to_future_log => file_details.make_symlink("spare.adi", path)
       :hard_link => file_details.make_hard_link("logs/run.adi", path)
       :link_from_log | :link_to_future_output => {
-        file_details.make_symlink("./{output}", "logs/spare.adi")
+        target: Path = if output == "flags" { "flags" } else { "report" }
+        file_details.make_symlink(target, "logs/spare.adi")
       }
     }
   })

@@ -129,11 +129,21 @@ fn Session.check(edit self) {
 
 // Each output is tried, even if the other fails.
 fn Session.save(edit self, stage: Stage) {
-  text = report.render(stage, @folder, @board, Clock.now())
-  @journal.save(@outputs.journal) catch e {
-    io.save(@outputs.report, text)
+  @save_journal() catch e {
+    @save_report(stage)
     fail e
   }
 
+  @save_report(stage)
+}
+
+fn Session.save_journal(edit self) {
+  @folder.protect_from(@outputs.journal)
+  @journal.save(@outputs.journal)
+}
+
+fn Session.save_report(self, stage: Stage) {
+  text = report.render(stage, @folder, @board, Clock.now())
+  @folder.protect_from(@outputs.report)
   io.save(@outputs.report, text)
 }

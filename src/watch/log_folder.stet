@@ -10,6 +10,7 @@ import unix
 import ../logs/adif
 import ../rules/contact { Flag }
 import ../rules/station
+import ./overlap { is_dangling_link, may_create_target, would_overwrite }
 import ./position_log { Position, PositionLog, Reading }
 
 // A save is a burst of events. This lets most of them end before the file is read.
@@ -84,6 +85,37 @@ pub fn LogFolder.warnings(self) -> List<Text> {
   }
 
   warnings
+}
+
+pub data LeadsToLog { output: Text }
+
+pub LeadsToLog is Shown {
+  fn text(self) -> LogLine {
+    "\"{system.unquoted_line(@output)}\": it may lead to one of the LOGs"
+  }
+}
+
+// Fails if writing to `output` now could change a log.
+pub fn LogFolder.protect_from(self, output: Path) {
+  claim if succeeds {
+    every file in @files {
+      would_overwrite(output, file.path_in(@path)) returned false
+        or would_overwrite(output, file.path_in(@path)) failed
+    }
+  }
+
+  refusal = LeadsToLog { output: output.display() }
+  if is_dangling_link(output) { fail refusal }
+  for file in @files {
+    log = file.path_in(@path)
+
+    // A log that can't be looked up has its own warning, and mustn't hold up the outputs.
+    is_at_risk = (would_overwrite(output, log) or may_create_target(output, log, @path)) catch _ {
+      false
+    }
+
+    if is_at_risk { fail refusal }
+  }
 }
 
 // Waits until there may be something for `refresh` to do, or the task is canceled.

@@ -1,0 +1,22 @@
+// Whether writing to one path would change the file at another.
+pub module
+
+import io
+
+// This is so even if neither is there yet.
+pub fn would_overwrite(output: Path, other: Path) -> Bool {
+  claim if succeeds and not result {
+    io.is_within(output, other) returned false and io.is_same_file(output, other) returned false
+  }
+
+  io.is_within(output, other) or io.is_same_file(output, other)
+}
+
+pub fn is_dangling_link(path: Path) -> Bool {
+  io.stat(path) is none and io.stat_no_follow(path) is not none
+}
+
+// A log that links to a missing file could lead to any that's about to be created in its folder.
+pub fn may_create_target(output: Path, log: Path, folder: Path) -> Bool {
+  is_dangling_link(log) and not io.exists(output) and io.is_within(output, folder)
+}
