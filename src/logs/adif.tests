@@ -120,6 +120,31 @@ test "a record with no field that can be read is reported, unless it's blank" {
   expect parse("<EOH> <eor>{first} \r\n<EOR>{second}") == parse(first + second)
 }
 
+test "a callsign that was cut off doesn't hide the record that's added next" {
+  parsed = parse("<CALL:4>W1{first}{second}")
+  expect parsed.entries == parse(second).entries and parsed.bad_records.size == 1
+}
+
+test "a length that's too long costs only its own record" {
+  length = each(84, 9999)
+  damaged = second.replace("<EOR>", "<COMMENT:{length}>thanks a lot <EOR>")
+  parsed = parse(damaged + first + second)
+  expect parsed.entries == parse(first + second).entries and parsed.bad_records.size == 1
+}
+
+test "a callsign that's corrected by hand, without its length, isn't read as the old one" {
+  parsed = parse(first.replace("K1ABC", each("K1ABCD", "K1ABC/P")))
+  expect parsed.entries.is_empty()
+  expect parsed.bad_records == [BadRecord { number: 1, fault: :invalid(:call) }]
+}
+
+test "records that a power cut turned to zeros are reported" {
+  zeros = "\u{0}".repeat(first.size)
+  parsed = parse(first + zeros + second + zeros)
+  expect parsed.entries == parse(first + second).entries
+  expect parsed.bad_records.map(bad => bad.number) == [2, 4] and parsed.is_cut_short()
+}
+
 test "any bytes can be parsed" (bytes: List<u8>) { _ = parse(bytes) }
 
 // A contact with the same station as `first`, that differs from it in one field.
