@@ -145,6 +145,89 @@ test "records that a power cut turned to zeros are reported" {
   expect parsed.bad_records.map(bad => bad.number) == [2, 4] and parsed.is_cut_short()
 }
 
+// Programs put a record's fields in different orders, with or without spaces.
+table Layout   | names: Str                                    | gap: Str {
+  call_first   | "CALL QSO_DATE TIME_ON BAND MODE RST COMMENT" | " "
+  time_first   | "RST QSO_DATE TIME_ON MODE BAND CALL COMMENT" | ""
+  alphabetical | "BAND CALL COMMENT MODE QSO_DATE RST TIME_ON" | "\r\n"
+}
+
+// The nth contact of a run on one band.
+fn Layout.record(self, n: Int) -> Text {
+  fields = @names.words().map(name => {
+    value: Text = match name {
+      "CALL" => "K{n}ABC/P"
+      "QSO_DATE" => "20270109"
+      "TIME_ON" => "120{n}30"
+      "BAND" => "20m"
+      "MODE" => "RTTY"
+      "RST" => "599"
+      else => "thanks a lot"
+    }
+
+    "<{name}:{value.size}>{value}{@gap}"
+  })
+
+  "{fields.join("")}<EOR>\n"
+}
+
+// Expects no contact but those that were logged, and a warning if any of those is left out.
+fn expect_accounted_for(logged: [Entry], parsed: Parsed) {
+  expect parsed.entries.all(entry => logged.has(entry))
+  expect parsed.entries == logged or not parsed.bad_records.is_empty()
+}
+
+test "no length, on any field, makes up a contact, hides one or costs more than two" {
+  layout = each(Layout.all)
+  (damaged, later) = (layout.record(1), layout.record(2) + layout.record(3) + layout.record(4))
+  logged = parse(damaged + later).entries
+  expect logged.size == 4
+  for name in layout.names.words() {
+    (ahead, some(field)) = damaged.cut_text("<{name}:") else panic("the record has each field")
+    (_, some(behind)) = field.cut('>') else panic("the tag is closed")
+    for length in 0..damaged.size * 5 {
+      parsed = parse("{ahead}<{name}:{length}>{behind}{later}")
+      expect_accounted_for(logged, parsed)
+      expect parsed.entries.last_items(2) == logged[2..]
+    }
+  }
+}
+
+test "a record that's cut off at any byte doesn't hide those that are added after it" {
+  layout = each(Layout.all)
+  (torn, later) = (layout.record(1), layout.record(2) + layout.record(3))
+  logged = parse(later).entries
+  for kept in 0..torn.trim_end().size {
+    parsed = parse(torn[..kept] + later)
+    expect_accounted_for(logged, parsed)
+    expect parsed.entries.last() == logged.last()
+  }
+}
+
+test "zeros over any stretch of a log cost only the records that they touch, with a warning" {
+  layout = each(Layout.all)
+  records = List.filled_by(3, n => layout.record(n))
+  (log, size) = (records.join(""), records[0].size)
+  logged = parse(log).entries
+  for length in [4, 20, size, size * 2] {
+    for from in 0..=log.size - length {
+      parsed = parse(log[..from] + "\u{0}".repeat(length) + log[from + length..])
+      expect_accounted_for(logged, parsed)
+      for n, entry in logged {
+        if from >= (n + 1) * size or from + length <= n * size { expect parsed.entries.has(entry) }
+      }
+    }
+  }
+}
+
+test "text that only resembles damage is read as it stands" {
+  comment = each("ends with <EOR>", "was <CALL:4>W1AW", "<TIME_ON:4>", "1 < 2", "<")
+  field = "<COMMENT:{comment.size}>{comment}{each("", " ", "\r\n")}"
+  expect parse(first.replace("<BAND", "{field}<BAND")) == parse(first)
+  expect parse(first.replace("K1ABC ", "K1ABC{each("// USA", ",", " note", "\u{0}")}"))
+    == parse(first)
+}
+
 test "any bytes can be parsed" (bytes: List<u8>) { _ = parse(bytes) }
 
 // A contact with the same station as `first`, that differs from it in one field.
