@@ -17,13 +17,14 @@ pub table Field | tag: Str {
 }
 
 // Why a record couldn't be read.
-pub type Fault = missing(Field) | invalid(Field) | repeated(Field) | unfinished
+pub type Fault = missing(Field) | invalid(Field) | repeated(Field) | overrun | unfinished
 
 pub fn Fault.describe(self) -> Text {
   match self {
     :missing(field) => "has no {field.tag}"
     :invalid(field) => "has an invalid {field.tag}"
     :repeated(field) => "has more than one {field.tag}"
+    :overrun => "has a field that's shorter than its stated length"
     :unfinished => "is unfinished"
   }
 }
@@ -38,35 +39,60 @@ pub data Parsed {
 }
 
 pub fn Parsed.is_cut_short(self) -> Bool uses nothing {
-  @bad_records.last() == BadRecord { number: @record_count(), fault: :unfinished }
+  @bad_records.last() is some(bad)
+    and bad.number == @record_count()
+    and bad.fault is :unfinished | :overrun
 }
 
 fn Parsed.record_count(self) -> Int { @entries.size + @bad_records.size }
 
+// A power cut can leave zeros where records were. Shorter runs are found in text such as UTF-16.
+const hole = "\u{0}\u{0}\u{0}\u{0}"
+
 pub fn parse(bytes: [u8]) -> Parsed uses nothing {
-  var parsed = Parsed {}, record = Record {}, record_start = 0, at = 0
+  var parsed = Parsed {}, at = 0
+  while bytes[at..].find_bytes(hole) is some(size) {
+    parsed.read(bytes[at..at + size])
+    if not parsed.is_cut_short() { parsed.reject(:unfinished) }
+    at = bytes.skip(at + size, "\u{0}")
+  }
+
+  parsed.read(bytes[at..])
+
+  // A binary file has holes too, but no records to report.
+  if at > 0 and not parsed.is_adif { Parsed {} } else { parsed }
+}
+
+// Adds the records of a stretch that has no hole.
+fn Parsed.read(edit self, bytes: [u8]) {
+  var record = Record {}, record_start = 0, at = 0
   while next_token(bytes, edit at) is some(token) {
     match token {
-      :field(name, value) => record.add(name, value)
+      :field(name, value) => {
+        record.add(name, value)
+        if stops_mid_word(value, bytes[at..]) and field_named(name) is some(field) {
+          record.clipped.add(field)
+        }
+      }
+      :overrun => (record.is_begun, record.has_overrun) = (true, true)
       :cut_short => record.is_begun = true
       :end_of_header => {
         // A header has none of a contact's fields, so these are from a record that lost its end.
-        if not record.values.is_empty() { parsed.reject(:unfinished) }
-        parsed.is_adif = true
+        if not record.values.is_empty() { @reject(:unfinished) }
+        @is_adif = true
         (record, record_start) = (Record {}, at)
       }
       :end_of_record => {
         // Whatever else is here was meant as a record, even if none of it is a field.
         is_blank = bytes[record_start..at].trim().equals_no_case_ascii("<EOR>")
-        if not is_blank { parsed.add(record) }
-        parsed.is_adif = true
+        if not is_blank { @add(record) }
+        @is_adif = true
         (record, record_start) = (Record {}, at)
       }
     }
   }
 
-  if record.is_begun { parsed.reject(:unfinished) }
-  parsed
+  if record.is_begun { @reject(:unfinished) }
 }
 
 fn Parsed.add(edit self, record: Record) {
@@ -81,7 +107,7 @@ fn Parsed.reject(edit self, fault: Fault) {
   @bad_records.push(BadRecord { number: @record_count() + 1, fault })
 }
 
-type Token = field(name: [u8], value: [u8]) | end_of_header | end_of_record | cut_short
+type Token = field(name: [u8], value: [u8]) | end_of_header | end_of_record | overrun | cut_short
 
 // Returns the next token and moves `at` past it. Any other text is a comment.
 fn next_token(bytes: [u8], edit at: Int) -> Token? {
@@ -103,6 +129,9 @@ fn next_token(bytes: [u8], edit at: Int) -> Token? {
     // The length may be followed by a type, as in <QSO_DATE:8:D>.
     (digits, _) = (details else continue).cut(':')
     length = digits.parse_digits(10) else continue
+
+    // What such a length would have swallowed is read as tags instead.
+    if is_overrun(bytes[at..], length) { return :overrun }
     if length > bytes.size - at {
       at = bytes.size
       return :cut_short
@@ -113,12 +142,56 @@ fn next_token(bytes: [u8], edit at: Int) -> Token? {
   }
 }
 
+// Whether a value of `length` at the start of `rest` has run on into what was written after it.
+// A sound value may hold anything, so a tag inside it isn't enough to show that.
+fn is_overrun(rest: [u8], length: Int) -> Bool {
+  if not has_tag(rest, length, tag => is_needed(tag)) { return false }
+  if length > rest.size { return true }
+
+  following = rest[length..].trim_start()
+  is_misaligned = not following.is_empty() and not following.starts_with("<")
+  holds_a_contact = has_tag(rest, length, tag => opens(tag, :call))
+    and has_tag(rest, length, tag => opens(tag, :time_on))
+  is_misaligned or holds_a_contact
+}
+
+// Whether a tag that passes `test` begins in the first `length` bytes. It's given what follows the
+// <.
+fn has_tag(bytes: [u8], length: Int, test: fn([u8]) -> Bool) -> Bool {
+  for i, byte in bytes.first_items(length) {
+    if byte == '<' and test(bytes[i + 1..]) { return true }
+  }
+
+  false
+}
+
+fn is_needed(tag: [u8]) -> Bool {
+  tag.starts_with_no_case_ascii("EOR>") or Field.all.any(field => opens(tag, field))
+}
+
+fn opens(tag: [u8], field: Field) -> Bool {
+  tag.starts_with_no_case_ascii(field.tag) and tag.get(field.tag.size) == ':'
+}
+
+// Whether a value's length is too short for it, as after a correction by hand.
+fn stops_mid_word(value: [u8], rest: [u8]) -> Bool {
+  (some(last), some(next)) = (value.last(), rest.first()) else return false
+  is_suffix = next == '/' and not rest.starts_with("//")  // Some programs begin a comment with //.
+  not last.is_space() and (next.is_letter() or next.is_digit() or is_suffix)
+}
+
+fn field_named(name: [u8]) -> Field? {
+  Field.all.first_where(each => name.equals_no_case_ascii(each.tag))
+}
+
 // The fields that have been read since the last <EOR>.
 type Record {
   values: Map<Field, List<u8>> = Map(),
   is_begun: Bool = false,
   // Two different values mean that an <EOR> was lost, and that one contact would hide another.
   repeated: Field? = none,
+  has_overrun: Bool = false,
+  clipped: Set<Field> = Set(),  // the fields of which only the start was read
 }
 
 fn Record.add(edit self, name: [u8], value: [u8]) {
@@ -137,7 +210,7 @@ fn Record.add(edit self, name: [u8], value: [u8]) {
   claim if old @repeated is not none { @repeated is not none }
 
   @is_begun = true
-  field = Field.all.first_where(each => name.equals_no_case_ascii(each.tag)) else return
+  field = field_named(name) else return
   if @values.get(field) is some(earlier) and earlier != value { @repeated = field }
   @values[field] = copy value
 }
@@ -145,6 +218,9 @@ fn Record.add(edit self, name: [u8], value: [u8]) {
 // Returns none if the field is absent or blank.
 fn Record.optional(self, field: Field) -> Str? {
   value = try @values.get(field)
+
+  // A < is the start of the next tag, which a length that's too long has taken in.
+  if @clipped.has(field) or value.has('<') { fail Fault.invalid(field) }
   text = unicode.trim(value.utf8() else fail Fault.invalid(field))
   if text.is_empty() { none } else { text }
 }
@@ -154,6 +230,7 @@ fn Record.required(self, field: Field) -> Str { @optional(field) else fail Fault
 fn Record.entry(self) -> Entry {
   claim if @repeated is not none { fails }
 
+  if @has_overrun { fail Fault.overrun }
   if @repeated is some(field) { fail Fault.repeated(field) }
 
   call = @required(:call)

@@ -212,6 +212,13 @@ test "zeros over any stretch of a log cost only the records that they touch, wit
   for length in [4, 20, size, size * 2] {
     for from in 0..=log.size - length {
       parsed = parse(log[..from] + "\u{0}".repeat(length) + log[from + length..])
+
+      // With every <EOR> gone, the warning is that the file isn't ADIF.
+      if from < size - 1 and from + length > log.size - 6 {
+        expect parsed == Parsed {}
+        continue
+      }
+
       expect_accounted_for(logged, parsed)
       for n, entry in logged {
         if from >= (n + 1) * size or from + length <= n * size { expect parsed.entries.has(entry) }
@@ -226,6 +233,11 @@ test "text that only resembles damage is read as it stands" {
   expect parse(first.replace("<BAND", "{field}<BAND")) == parse(first)
   expect parse(first.replace("K1ABC ", "K1ABC{each("// USA", ",", " note", "\u{0}")}"))
     == parse(first)
+}
+
+test "a binary file, or one in UTF-16, isn't taken for a damaged log" {
+  expect parse("SQLite format 3{hole}<1:2>{hole}") == Parsed {}
+  expect parse(first.bytes.flat_map(byte => concat([[byte, 0]]))) == Parsed {}
 }
 
 test "any bytes can be parsed" (bytes: List<u8>) { _ = parse(bytes) }
