@@ -1,14 +1,20 @@
 // The live list on standard output.
-import io
 import printf
+import tasks
 import unicode
 import ../rules/board { Board, Event }
 import ../rules/contact { Flag }
 import ../watch/log_folder { LogFolder }
 import ./wording
 
+// How long the watch waits for a screen that isn't being read, as after Ctrl-S.
+const patience = 100ms
+
+// A pipe takes this many bytes whole or not at all. A write that's torn changes the exit code.
+const piece_size = 4096
+
 // A terminal is redrawn in place. Anything else gets a line for each change.
-pub type Screen { is_terminal: Bool, drawn: Text = "", unprinted: Text = "" }
+pub type Screen { is_terminal: Bool, drawn: Text = "", unprinted: List<u8> = [] }
 
 pub fn Screen.new() -> Screen { Screen { is_terminal: Terminal.is_terminal(:output) } }
 
@@ -19,13 +25,19 @@ pub fn Screen.announce(edit self, event: Event, number: Int) {
 pub fn Screen.warn(edit self, warning: Str) { @add_line("Warning: {warning}") }
 
 fn Screen.add_line(edit self, line: Str) {
-  if not @is_terminal { @unprinted.add("{printf.replace_control_chars(line)}\n") }
+  if not @is_terminal { @unprinted.extend("{printf.replace_control_chars(line)}\n") }
 }
 
-// Call this often, since it's also what notices that the terminal was resized.
+// Call this often, since it's also what notices that the terminal was resized, and what
+// lets a slow reader catch up.
 pub fn Screen.show(edit self, folder: LogFolder, board: Board, warnings: [Text]) {
-  if not @is_terminal { return write(replace(edit @unprinted, "")) }
+  tasks.limit_waits(patience, () => {
+    @print()
+    if @is_terminal and @unprinted.is_empty() { @draw(folder, board, warnings) }
+  })
+}
 
+fn Screen.draw(edit self, folder: LogFolder, board: Board, warnings: [Text]) {
   (columns, rows) = match Terminal.size(:output) {
     :ok(columns, rows) if columns > 0 and rows > 0 => (columns, rows)
     else => (80, 24)
@@ -37,25 +49,42 @@ pub fn Screen.show(edit self, folder: LogFolder, board: Board, warnings: [Text])
   })
 
   drawing = "{go_home}{lines.join("")}{erase_rest_of_screen}"
-  if drawing != @drawn { write(drawing) }
+  if drawing != @drawn { @unprinted.extend(drawing) }
   @drawn = drawing
+  @print()
 }
 
-// Prints a line below the list, where it stays until the next `show`.
+// Prints a line below the list, where it stays until the next `show`. It waits for the reader.
 pub fn Screen.say(edit self, line: Str) {
-  write("{printf.replace_control_chars(line)}\n")
+  @unprinted.extend("{printf.replace_control_chars(line)}\n")
   @drawn = ""
+  @print()
 }
 
 const go_home = "\u{1b}[H"
 const erase_rest_of_line = "\u{1b}[K"
 const erase_rest_of_screen = "\u{1b}[J"
 
-// The journal and the report have everything, so losing the screen mustn't stop the watch.
-fn write(text: Str) {
-  if not text.is_empty() {
-    io.write_stdout(text) catch _ {}
+// Writes until the task's time is up, and keeps the rest for next time.
+fn Screen.print(edit self) {
+  var printed = 0
+  for piece in @unprinted.chunks(piece_size) {
+    match Stdout.write_unbuffered(piece, 0) {
+      :done => printed += piece.size
+      :torn(size) => {
+        printed += size
+        break
+      }
+      :timed_out | :canceled => break
+      // The journal and the report have everything, so losing the screen mustn't stop the watch.
+      :failed(_) | :malformed => {
+        printed = @unprinted.size
+        break
+      }
+    }
   }
+
+  @unprinted.remove_range(0, printed)
 }
 
 fn frame(folder: LogFolder, board: Board, warnings: [Text], height: Int) -> List<Text> {

@@ -1,3 +1,4 @@
+import io
 import system { Disks, FakeDisk }
 import tasks
 import unix { FakeTerminal, FakeWatch }
