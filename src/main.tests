@@ -246,6 +246,20 @@ test "stopping waits for a save that's under way, and writes the final report" w
   })
 }
 
+test "stopping waits for a save that has written only the old contacts so far" with scenarios {
+  while_watching(watcher => {
+    longer = run_log + adif_records(["1206 W1AW 20m"])
+    _ = tasks.all(
+      () => rewrite_slowly("run.adi", longer, run_log.size, 2s),
+      () => {
+        _ = tasks.sleep(500ms)
+        watcher.signal(:int)
+      },
+    )
+    expect watcher.wait_for_exit(1s) == 0 and has_totals("2 early band changes, 1 duplicate")
+  })
+}
+
 // The journal's lines, without their times.
 fn journal_lines() -> List<Text> {
   text = read_file("bandwatch.log") else panic("there's no journal")
