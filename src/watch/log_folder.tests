@@ -198,6 +198,45 @@ test "a log that goes while it can't be read loses its contacts" {
   expect folder.sizes() == [0, 1] and folder.warnings() == ["run.adi is missing"]
 }
 
+test "stopping gets the whole of a save, wherever that has paused" {
+  set_time_limit(120s)
+  Fs.max_watches = each(0, 10)
+  three_contacts = two_contacts + adif_records(["1202 W1AW 20m"])
+  one_size = adif_log(["1200 K1ABC 20m"]).size
+  cut_at = each(0, 30, one_size, one_size + 30, two_contacts.size)
+  stop_after = each(0s, 100ms, 3s)
+
+  // The last save was seen to end, which says nothing about this one.
+  var folder = open_folder()
+  io.save("logs/run.adi", adif_log(["1200 K1ABC 20m"]))
+  folder.run_for(1m)
+
+  file = io.open_to_write("logs/run.adi")
+  file.resize(0)
+  file.add(three_contacts[..cut_at])
+  folder.run_for(stop_after)
+  _ = tasks.all(
+    () => folder.stop(),
+    () => {
+      _ = tasks.sleep(5s)
+      file.add(three_contacts[cut_at..]) catch _ { panic("the save failed") }
+    },
+  )
+  expect folder.sizes() == [3, 1] and folder.warnings().is_empty()
+}
+
+test "stopping doesn't wait for logs that are closed, or have been left alone" {
+  var folder = open_folder()
+  file = io.open_to_write("logs/run.adi")
+  file.add(adif_records(["1201 G4XY 20m"]))
+  folder.run_for(11s)
+  io.save("logs/mult.adi", two_contacts)
+
+  began = Clock.monotonic()
+  folder.stop()
+  expect Clock.monotonic() - began < 500ms and folder.sizes() == [2, 2] and file.size() > 0
+}
+
 test "stopping gives up on a log that never settles, and says so" {
   var folder = open_folder()
   many = List.filled_by(30, i => "1200 K{i} 20m")
