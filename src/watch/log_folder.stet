@@ -28,6 +28,8 @@ pub type LogFile {
   read_at: MonotonicTime?,     // when it next has to be read, if it does
   last_stat: io.Stat? = none,  // from just before the last successful read
   is_closed: Bool = false,     // whether its writer is known to be done
+  // Until when the last reading may be just the start of a save, even if it lost no contact.
+  saving_until: MonotonicTime? = none,
 }
 
 pub type LogFolder {
@@ -38,7 +40,7 @@ pub type LogFolder {
   pub readonly ignored: List<Text> = [],
   watch: TreeWatch?,
   sweep_at: MonotonicTime,
-  has_stopped: Bool = false,
+  stopped_at: MonotonicTime? = none,
 }
   // No file joins or leaves the logs that were named at startup.
   claim every method { @watches(old @path, (old self).positions()) }
@@ -54,6 +56,9 @@ pub fn LogFolder.open(path: Path, positions: [Position]) -> LogFolder {
   files = positions.map(position => LogFile { log: PositionLog.new(position), read_at: now })
   var folder = LogFolder { path, files, watch: none, sweep_at: now }
   _ = folder.refresh()
+
+  // No log has been seen to change yet.
+  for edit file in folder.files { file.saving_until = none }
   folder
 }
 
@@ -79,8 +84,14 @@ pub fn LogFolder.warnings(self) -> List<Text> {
   var warnings = List<Text>()
   for file in @files {
     warnings.extend(file.log.warnings)
-    if @has_stopped and file.log.is_in_doubt() {
-      warnings.push("{file.log.position.name} was still changing, so an earlier version is checked")
+    if @stopped_at is some(time) and file.is_changing(time) {
+      outcome = if file.log.is_in_doubt() {
+        "an earlier version is checked"
+      } else {
+        "its newest contacts may not be checked"
+      }
+
+      warnings.push("{file.log.position.name} was still changing, so {outcome}")
     }
   }
 
@@ -227,16 +238,26 @@ pub fn LogFolder.stop(edit self) {
   claim before io.read(read, _) { is_log(read, old @path, (old self).positions()) }
 
   began = Clock.monotonic()
-  @sweep_at = began
+
+  // The sweep comes first, so that a log which has changed unreported doesn't count as closed.
+  @sweep()
+  _ = @list_ignored()
   for edit file in @files { file.read_at = began }
 
-  _ = @refresh()
-  while @files.any(file => file.log.is_in_doubt()) and Clock.monotonic() < began + closing_time {
-    @wait()
+  loop {
     _ = @refresh()
-  }
+    now = Clock.monotonic()
+    if now >= began + closing_time or not @files.any(file => file.is_changing(now)) {
+      @stopped_at = now
+      return
+    }
 
-  @has_stopped = true
+    @wait()
+  }
+}
+
+fn LogFile.is_changing(self, now: MonotonicTime) -> Bool {
+  @log.is_in_doubt() or (@saving_until is some(time) and now < time)
 }
 
 fn LogFile.is_named(self, name: [u8]) -> Bool {
@@ -257,8 +278,14 @@ fn LogFile.note_change(edit self, now: MonotonicTime, is_closed: Bool) {
 // Returns true if the log now has different contacts or warnings.
 fn LogFile.reread(edit self, folder: Path) -> Bool {
   (reading, stat) = read_log(@path_in(folder))
+  now = Clock.monotonic()
+  if stat != @last_stat { @saving_until = now + position_log.long_patience }
+  if reading is not :parsed(_) or (@is_closed and position_log.is_whole(reading)) {
+    @saving_until = none
+  }
+
   @last_stat = stat
-  verdict = @log.offer(reading, @is_closed, Clock.monotonic())
+  verdict = @log.offer(reading, @is_closed, now)
   @read_at = if verdict is :read_again_at(time) { time } else { none }
   verdict == :believed
 }

@@ -218,11 +218,15 @@ test "stopping gets the whole of a save, wherever that has paused" {
   _ = tasks.all(
     () => folder.stop(),
     () => {
-      _ = tasks.sleep(5s)
+      _ = tasks.sleep(6s)
       file.add(three_contacts[cut_at..]) catch _ { panic("the save failed") }
     },
   )
-  expect folder.sizes() == [3, 1] and folder.warnings().is_empty()
+  expect folder.sizes() == [3, 1] and file.size() > 0
+
+  // The file is still open, and had no ten seconds of rest to show that the save was over.
+  expect folder.warnings()
+    == ["run.adi was still changing, so its newest contacts may not be checked"]
 }
 
 test "stopping doesn't wait for logs that are closed, or have been left alone" {

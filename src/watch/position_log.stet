@@ -140,7 +140,7 @@ fn PositionLog.contacts_in(self, reading: Reading) -> List<Contact> {
   }
 }
 
-fn is_whole(reading: Reading) -> Bool {
+internal fn is_whole(reading: Reading) -> Bool {
   reading is :parsed(parsed) and parsed.is_adif and not parsed.is_cut_short()
 }
 
