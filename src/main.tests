@@ -219,6 +219,18 @@ test "no flag goes away during a slow rewrite" with scenarios {
   })
 }
 
+test "a deletion takes effect in a log that's saved over and over" with scenarios {
+  while_watching(_ => {
+    corrected = adif_log(["1200 K1ABC 20m"])
+    for _ in 0..3 {
+      rewrite_slowly("run.adi", corrected, 30, 500ms)
+      wait(1s)
+    }
+
+    expect flag_history() == "1 raised, 2 raised, 2 withdrawn"
+  })
+}
+
 test "temporary copies are never read, until one is renamed to a log" with scenarios {
   while_watching(_ => {
     for name in ["run.adi.tmp", "run.adi~", ".run.adi", "run (1).adi", "RUN.adi", "XJ4K2.adi"] {
