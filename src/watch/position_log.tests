@@ -99,3 +99,37 @@ test "one warning takes the place of another, and goes when the record does" {
   expect log.warnings == ["run.adi: record 2 has no QSO_DATE, so it isn't checked"]
   expect log.offer(file("A"), true, now) == :believed and log.warnings.is_empty()
 }
+
+// A reading of a closed log that began with A, B and C, some seconds after the one before.
+data Look { has_a: Bool, has_b: Bool, has_c: Bool, seconds_later: Pause }
+type Pause = Int where 0 <= it <= 2
+
+fn Look.calls(self) -> Set<Text> {
+  var calls = Set<Text>()
+  for (call, is_there) in [("A", @has_a), ("B", @has_b), ("C", @has_c)] {
+    if is_there { calls.add(call) }
+  }
+
+  calls
+}
+
+test "a loss is believed just when it was seen 2 s ago, and none of it since" (looks: List<Look>) {
+  var now = Clock.monotonic()
+  var log = log_of("A B C", now), believed = Set<Text>.of(["A", "B", "C"])
+  var doubted = List<(Set<Text>, MonotonicTime)>()
+  for look in looks {
+    now += 1s * look.seconds_later
+    _ = log.offer(file(look.calls().keys().join(" ")), true, now)
+
+    lost = believed.difference(look.calls())
+    var is_due = lost.is_empty()
+    for (earlier, seen_at) in reverse doubted {
+      if not earlier.has_all(lost) { break }
+      if earlier == lost and now - seen_at >= 2s { is_due = true }
+    }
+
+    doubted.push((lost, now))
+    if is_due { (believed, doubted) = (look.calls(), []) }
+    expect log.calls() == believed.keys().join(" ")
+  }
+}
