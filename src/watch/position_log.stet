@@ -29,12 +29,19 @@ pub type PositionLog {
   pub readonly contacts: List<Contact> = [],
   // What couldn't be checked, and why.
   pub readonly warnings: List<Text> = [],
-  doubt: Doubt? = none,
+  // Each loss that has been seen, and none of whose contacts has been seen since. There may be
+  // several, so that half of the next save doesn't restart the wait for a real deletion.
+  doubts: List<Doubt> = [],
 }
+  claim every a in @doubts {
+    every b in @doubts {
+      if a.lost == b.lost { a.since == b.since }
+    }
+  }
 
 pub fn PositionLog.new(position: Position) -> PositionLog { PositionLog { position } }
 
-pub fn PositionLog.is_in_doubt(self) -> Bool { @doubt is not none }
+pub fn PositionLog.is_in_doubt(self) -> Bool { not @doubts.is_empty() }
 
 pub type Verdict = unchanged | believed | read_again_at(MonotonicTime)
 
@@ -47,69 +54,74 @@ pub fn PositionLog.offer(
 ) -> Verdict uses nothing {
   // No contact is dropped by the first reading that lacks it, or before its time is up.
   claim every contact in old @contacts {
-    @contacts.has(contact)
-      or (old @doubt is some(doubt)
-        and doubt.lost.has(contact)
-        and now - doubt.since >= time_to_wait(reading, is_closed))
+    @contacts.has(contact) or any doubt in old @doubts {
+      doubt.lost.has(contact)
+        and doubt.lost == (old self).lost_in(reading)
+        and now - doubt.since >= time_to_wait(reading, is_closed)
+    }
   }
 
-  // A doubt is never dated earlier than the first of the readings in a row that raised it.
-  claim if @doubt is some(doubt) {
-    doubt.since == now
-      or (old @doubt is some(earlier)
-        and earlier.lost == doubt.lost
-        and earlier.since == doubt.since)
+  // A doubt is never dated earlier than the reading that raised it, and ends if a contact is back.
+  claim every doubt in @doubts {
+    @lost_in(reading).has_all(doubt.lost)
+      and ((old @doubts).has(doubt) or (doubt.since == now and doubt.lost == @lost_in(reading)))
+  }
+
+  // Nothing else ends it, until a reading is believed.
+  claim if @is_in_doubt() {
+    every doubt in old @doubts {
+      if @lost_in(reading).has_all(doubt.lost) { @doubts.has(doubt) }
+    }
   }
 
   // Once a reading is out of doubt, the log is what was read. So every edit takes effect.
-  claim if @doubt is none {
+  claim if not @is_in_doubt() {
     is_read_from(@contacts, reading, old self)
       and @warnings == warnings_for(@position.name, reading)
   }
 
   // Until then nothing changes, and the caller is asked to come back when the time is up.
-  claim if @doubt is some(doubt) {
+  claim if @is_in_doubt() {
     @contacts == old @contacts
       and @warnings == old @warnings
       and result is :read_again_at(time)
-      and time == doubt.since + time_to_wait(reading, is_closed)
+      and any doubt in @doubts {
+        doubt.lost == @lost_in(reading) and time == doubt.since + time_to_wait(reading, is_closed)
+      }
   }
 
-  claim (result is :read_again_at(_)) == (@doubt is not none)
+  claim (result is :read_again_at(_)) == @is_in_doubt()
   claim (result == :believed) == (@contacts != old @contacts or @warnings != old @warnings)
   claim @position == old @position
 
   // Only the loss of a contact is doubted, and only until the same loss has lasted long enough.
-  claim if @doubt is some(doubt) {
-    not doubt.lost.is_empty()
-      and (every contact: Contact {
-        doubt.lost.has(contact)
-          == (@contacts.has(contact) and not @contacts_in(reading).has(contact))
-      })
-      and (if old @doubt is some(earlier) and earlier.lost == doubt.lost {
-        doubt.since == earlier.since
-      })
-      and now - doubt.since < time_to_wait(reading, is_closed)
+  claim if @is_in_doubt() {
+    not @lost_in(reading).is_empty() and every doubt in @doubts {
+      if doubt.lost == @lost_in(reading) { now - doubt.since < time_to_wait(reading, is_closed) }
+    }
   }
 
   contacts = @contacts_in(reading)
   lost = Set.of(@contacts).difference(Set.of(contacts))
   if not lost.is_empty() {
-    since = if @doubt is some(doubt) and doubt.lost == lost { doubt.since } else { now }
+    @doubts.retain(doubt => lost.has_all(doubt.lost))
+    since = @doubts.first_where(doubt => doubt.lost == lost)?.since else now
+    @doubts.push_unique(Doubt { lost, since })
     patience = if is_closed and is_whole(reading) { short_patience } else { long_patience }
-    if now - since < patience {
-      @doubt = Doubt { lost, since }
-      return :read_again_at(since + patience)
-    }
+    if now - since < patience { return :read_again_at(since + patience) }
   }
 
-  @doubt = none
+  @doubts = []
   warnings = warnings_for(@position.name, reading)
   if contacts == @contacts and warnings == @warnings { return :unchanged }
 
   @contacts = contacts
   @warnings = warnings
   :believed
+}
+
+spec fn PositionLog.lost_in(self, reading: Reading) -> Set<Contact> {
+  Set.of(@contacts).difference(Set.of(@contacts_in(reading)))
 }
 
 spec fn time_to_wait(reading: Reading, is_closed: Bool) -> Duration {
