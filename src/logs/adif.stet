@@ -149,10 +149,11 @@ fn is_overrun(rest: [u8], length: Int) -> Bool {
   if length > rest.size { return true }
 
   following = rest[length..].trim_start()
-  is_misaligned = not following.is_empty() and not following.starts_with("<")
-  holds_a_contact = has_tag(rest, length, tag => opens(tag, :call))
+  if not following.is_empty() and not following.starts_with("<") { return true }
+
+  // It ends where a value could, so it's believed unless it would hide a whole contact.
+  has_tag(rest, length, tag => opens(tag, :call))
     and has_tag(rest, length, tag => opens(tag, :time_on))
-  is_misaligned or holds_a_contact
 }
 
 // Whether a tag that passes `test` begins in the first `length` bytes. It's given what follows the

@@ -240,6 +240,10 @@ test "a binary file, or one in UTF-16, isn't taken for a damaged log" {
   expect parse(first.bytes.flat_map(byte => concat([[byte, 0]]))) == Parsed {}
 }
 
+test "many long lengths don't each cost a search of all that they cover" {
+  expect parse("<A:999999><EOR>".repeat(200_000)).bad_records.size == 200_000
+}
+
 test "any bytes can be parsed" (bytes: List<u8>) { _ = parse(bytes) }
 
 // A contact with the same station as `first`, that differs from it in one field.
