@@ -6,6 +6,11 @@
 - **What format are the logs in?** The spec doesn't say. They're read as ADIF (.adi), which logging programs have in common.
 - **How is a temporary copy told from a log?** No pattern of names can do that: `run2.adi` could be either. So the captain names the logs at startup, and no other file is ever read.
 - **When is the contest over?** When the captain stops the watcher.
+- **Should `--once` wait for a save that's under way?** It reads each log once, and so does startup. If a save has paused between two records, the report of `--once` lacks the rest with no warning. Waiting to see would add up to 10 s to every run.
+- **Should every log be read again now and then?** An edit that Linux doesn't report, and that keeps the file's size and time, stays off the live list until the next change. The final report has it. The spec says to reread only what changed, so nothing else is.
+- **Should sound ADIF ever be doubted?** Some damage leaves a file that's still sound, and that can hide a contact with no warning: a wrong length that takes in part of the next record and ends just before a tag, a lost `<EOR>` between identical contacts, or a last record with no readable tag. Catching those would mean warnings about some sound logs.
+- **Can a log be written newest first?** Contacts with the same time are taken in the file's order. In a reversed log without seconds, a band change within one minute then gets false flags. The alternative is to guess each log's direction.
+- **Should `--log` refuse an ADIF file that wasn't named?** Only the named LOGs are protected. A captain who writes `--log run.adi`, meaning to name a position, gets the watcher's own lines added to that file.
 
 ## Rules that must always hold
 1. A contact is flagged as a band change exactly when its band differs from its position's previous contact, and fewer than ten corrected minutes have passed since that position's last band change.
