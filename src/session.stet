@@ -33,6 +33,7 @@ pub fn run(folder: Path, positions: [Position], outputs: Outputs) {
 
   var session = tasks.uncanceled(forever, () => Session.start(folder, positions, outputs))
   while not tasks.is_canceled() {
+    // So each step reads only the logs that were named.
     invariant session.folder.watches(folder, positions)
 
     session.show()
