@@ -1,15 +1,6 @@
 # Notes
 
 ## Open questions about the spec
-- **Does a position's first contact start its ten minutes?** The exact rule counts from "that position's last band change", and at first there has been none. But the spec also calls it a problem to leave a band "less than ten minutes after arriving on it". The first contact counts as a band change here, since a missed flag costs the station more than a spare one.
-- **Are some positions exempt?** The spec mentions "a run or multiplier position", but its exact rule names no kinds. Every position is held to the rule, each with its own ten minutes.
-- **What format are the logs in?** The spec doesn't say. They're read as ADIF (.adi), which logging programs have in common.
-- **How is a temporary copy told from a log?** No pattern of names can do that: `run2.adi` could be either. So the captain names the logs at startup, and no other file is ever read.
-- **When is the contest over?** When the captain stops the watcher.
-- **Should `--once` wait for a save that's under way?** It reads each log once, and so does startup. If a save has paused between two records, the report of `--once` lacks the rest with no warning. Waiting to see would add up to 10 s to every run.
-- **Should every log be read again now and then?** An edit that Linux doesn't report, and that keeps the file's size and time, stays off the live list until the next change. The final report has it. The spec says to reread only what changed, so nothing else is.
-- **Should sound ADIF ever be doubted?** Some damage leaves a file that's still sound, and that can hide a contact with no warning: a wrong length that takes in part of the next record and ends just before a tag, a lost `<EOR>` between identical contacts, or a last record with no readable tag. Catching those would mean warnings about some sound logs.
-- **Can a log be written newest first?** Contacts with the same time are taken in the file's order. In a reversed log without seconds, a band change within one minute then gets false flags. The alternative is to guess each log's direction.
 - **Should `--log` refuse an ADIF file that wasn't named?** Only the named LOGs are protected. A captain who writes `--log run.adi`, meaning to name a position, gets the watcher's own lines added to that file.
 
 ## Rules that must always hold
@@ -23,28 +14,34 @@
 
 ## Other rules
 **Contacts**
+- Logs are ADIF. The captain names them at startup, and no other file is read.
 - A record needs CALL, QSO_DATE, TIME_ON, MODE, and BAND or else FREQ. One that lacks any is left out of both rules, with a warning.
 - So is a record that has lost its `<EOR>`, together with any that it runs into. That shows as two values for one of those fields. The same value twice counts once.
 - So is a record in which a stated length is wrong. That shows as one of those fields stopping in the middle of a word or holding a `<`, or as any value that takes in `<EOR>` or one of their tags, and then either isn't followed by a tag or holds both CALL and TIME_ON. The records after it are still read.
 - Four or more zero bytes in a row, as a power cut leaves, are reported as an unfinished record.
+- Sound ADIF is believed, even where damage has left it so. That can hide a contact with no warning: a wrong length that takes in part of the next record and ends just before a tag, a lost `<EOR>` between identical contacts, or a last record with no readable tag.
 - Modes match ignoring case, and USB and LSB count as SSB. SUBMODE isn't compared.
-- Contacts are taken in order of corrected time. A tie goes by the logs' names, and within one log by its order.
+- Contacts are taken in order of corrected time. A tie goes by the logs' names, and within one log by its order, even if that log was written newest first.
 
 **Flags**
-- A flagged band change still starts a new ten minutes.
+- No position is exempt from the band-change rule, and each has its own ten minutes.
+- A position's first contact starts its ten minutes. A flagged band change starts a new ten minutes, like any other.
 - Only the later of two duplicates is flagged, and it names the earliest match at another position. A repeat within one position isn't flagged.
 - A flag is about two contacts: the flagged one and its cause, which is the arrival on the band or the contact repeated. If either is deleted, or its time, callsign, band or mode is edited, the flag is withdrawn. If the rule is still broken, that's a new flag.
 - A withdrawn flag that applies again is logged as "restored", with its old number.
 - Flags are remembered and numbered for one run. A restart raises the standing ones again, further down the same log file.
 
 **Changes**
-- New contacts are checked about 0.2 s after they're written. A change that Linux doesn't report, as on a network share, takes up to 2 s more. If it also leaves the file's size and time as they were, it's found with the next change, or when the watcher stops.
+- New contacts are checked about 0.2 s after they're written. A change that Linux doesn't report, as on a network share, takes up to 2 s more.
+- While watching, a log that seems unchanged isn't reread. So an unreported change that leaves the file's size and time as they were is found with the next change, or when the watcher stops.
+- `--once` reads each log once, as startup does, and doesn't wait for a save. If one has paused between two records, the report lacks the rest, with no warning.
 - A save that deletes or edits a contact takes effect, as a whole, once the same contacts have been absent for 2 s. That's 10 s if the file is cut short, empty or missing, or isn't known to be closed. Catching half of a later save doesn't restart that wait.
 - A log that stays missing has lost its contacts. One that can't be read keeps them. Both get a warning.
 - A log may be a link, but not to a file outside the folder. At startup, a log that can't be looked up, like that one, makes the watcher exit with 1, since it can't be told from the outputs. Later it's a log that can't be read.
 - Other .adi and .adif files in the folder are listed as ignored, on a terminal and in the report, in case a position was forgotten.
 
 **Outputs**
+- The contest ends when the watcher stops.
 - SIGTERM and SIGHUP stop the watcher as Ctrl-C does. It reads every log again, and waits up to 15 s for saves under way. A log counts as being saved for 10 s after it changes, unless it's whole and known to be closed. One that still does at the end gets a warning. A second Ctrl-C kills it, and leaves the interim report.
 - The log file is added to, and the report is replaced. If either can't be written at startup, the watcher exits. Later it warns and keeps trying, and exits with 1 if it still can't at the end.
 - An output isn't written if it's one of the logs under any name, or a link to a missing file. While a log links to a missing file, nor is an output that would be a new file in the folder. At startup that's a mistake on the command line, and later it's an output that can't be written.
