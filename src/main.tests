@@ -103,6 +103,37 @@ test "a mistake on the command line is refused" with scenarios {
   })
 }
 
+// Every file in the working folder and below it, with its contents.
+fn all_files() -> List<(Text, Text?)> {
+  var names = List<Text>()
+  as_logger(() => { names = io.walk(".", _ => true).map(entry => entry.name) })
+  names.map(name => (name, read_file(name)))
+}
+
+fn expect_refusal(arguments: Str, message: Str) {
+  before = all_files()
+  watcher = start_command(arguments)
+  expect watcher.wait_for_exit(1s) == 2 and watcher.stdout() == ""
+  expect watcher.stderr() == "bandwatch: {message} (see --help)\n"
+  expect all_files() == before and before.has(("logs/run.adi", run_log))
+}
+
+table Slip        | arguments: Str                                      | option: Str {
+  report_for_log  | ". mult.adi --report run.adi --once"                | "--report"
+  journal_for_log | ". --log run.adi mult.adi"                          | "--log"
+  new_file        | "logs run.adi mult.adi --report logs/Third.ADIF --once" | "--report"
+  backup          | "logs run.adi mult.adi --log backup/run.Adi --once" | "--log"
+}
+
+test "a log that's given as an output, in place of a LOG, is left alone" with scenarios {
+  slip = each(Slip.all)
+  at_station(() => {
+    for name in ["run.adi", "backup/run.Adi"] { write_file(name, run_log) }
+    write_file("mult.adi", mult_log)
+    expect_refusal(slip.arguments, "{slip.option} can't be an .adi or .adif file")
+  })
+}
+
 test "an output can't reach a log through a link" with scenarios {
   at_station(() => {
     as_logger(() => file_details.make_symlink(each("run.adi", "new.adi"), "logs/link"))
