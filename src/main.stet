@@ -8,7 +8,7 @@ import ./output/report
 import ./rules/board { Board }
 import ./session { Outputs }
 import ./watch/log_folder { LogFolder, log_path }
-import ./watch/overlap { is_dangling_link, may_create_target, would_overwrite }
+import ./watch/overlap { is_dangling_link, is_named_like_log, may_create_target, would_overwrite }
 import ./watch/position_log { Position }
 
 // Enough for the last saves to settle, and for the report to be written.
@@ -45,6 +45,10 @@ claim before io.save(path, _, _) {
 claim before io.append_lines(path, _, _, _) {
   any clash(outputs, _, _) returned none { identical(path, outputs.journal) }
 }
+
+// Nothing that's named like a log is ever written, whether or not it's one of the LOGs.
+claim before io.save(path, _, _) { not is_named_like_log(path) }
+claim before io.append_lines(path, _, _, _) { not is_named_like_log(path) }
 
 // A link may be made at any time, so each save compares its output with the logs afresh.
 

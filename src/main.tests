@@ -1,6 +1,7 @@
 // These tests run the real main on a simulated machine.
 import file_details
 import io
+import sim
 import tasks
 import unix
 import extra/tui
@@ -131,6 +132,55 @@ test "a log that's given as an output, in place of a LOG, is left alone" with sc
     for name in ["run.adi", "backup/run.Adi"] { write_file(name, run_log) }
     write_file("mult.adi", mult_log)
     expect_refusal(slip.arguments, "{slip.option} can't be an .adi or .adif file")
+  })
+}
+
+type Existing = nothing | file | link_to_nothing
+
+test "no output may be named like a log" (existing: Existing, capitals: [Bool; 4]) with scenarios {
+  set_time_limit(120s)
+  var name = "{sim.one_of(["spare", "", "a.txt", "é=1", ".adi"])}."
+  for i, letter in sim.one_of(["adi", "adif"]).bytes {
+    name.push(if capitals[i] { letter.upper_ascii() } else { letter })
+  }
+
+  // There's no nowhere, and notes isn't a folder.
+  folder = sim.one_of(["", "logs/", "logs/../", "backup/", "nowhere/", "notes/"])
+  (option, once) = (sim.one_of(["--report", "--log"]), sim.one_of(["--once", ""]))
+  at_station(() => {
+    for file in ["notes", "backup/notes"] { write_file(file, "") }
+    places: List<Path> = ["./{name}", "logs/{name}", "backup/{name}"]
+    for place in places {
+      as_logger(() => match existing {
+        :nothing => {}
+        :file => io.save(place, mult_log)
+        :link_to_nothing => file_details.make_symlink("later", place)
+      })
+    }
+
+    expect_refusal(
+      "logs run.adi mult.adi {once} {option} {folder}{name}",
+      "{option} can't be an .adi or .adif file",
+    )
+  })
+}
+
+test "an output that's one of the LOGs is refused as that, whatever its ending" with scenarios {
+  (option, name) = (each("--report", "--log"), each("mult.adi", "new.ADIF", "spare.txt"))
+  at_station(() => {
+    expect_refusal(
+      "logs run.adi {name} {option} logs/{name} --once",
+      "{option} can't be one of the LOGs",
+    )
+  })
+}
+
+test "only the end of an output's own name makes it like a log" with scenarios {
+  report = each("run.adi.txt", "run.adifx", "radi", "old.adi/report")
+  at_station(() => {
+    write_file("old.adi/notes", "")
+    expect run_command("logs run.adi mult.adi --report {report} --once") == CommandResult {}
+    expect read_file(report)?.contains("\n1 early band change, 1 duplicate\n") == true
   })
 }
 

@@ -10,7 +10,7 @@ import unix
 import ../logs/adif
 import ../rules/contact { Flag }
 import ../rules/station
-import ./overlap { is_dangling_link, may_create_target, would_overwrite }
+import ./overlap { has_log_ending, is_dangling_link, may_create_target, would_overwrite }
 import ./position_log { Position, PositionLog, Reading }
 
 // A save is a burst of events. This lets most of them end before the file is read.
@@ -225,9 +225,7 @@ fn LogFolder.list_ignored(edit self) -> Bool {
   // If the folder can't be listed, the last list stands.
   names = io.list_names(@path) catch _ { return false }
   ignored = names.filter(name => {
-    lower = name.lower_ascii()
-    (lower.ends_with(".adi") or lower.ends_with(".adif"))
-      and not @files.any(file => file.log.position.name == name)
+    has_log_ending(name) and not @files.any(file => file.log.position.name == name)
   })
 
   replace(edit @ignored, ignored) != @ignored

@@ -3,6 +3,16 @@ pub module
 
 import io
 
+// A log that the captain didn't name is known by this alone.
+pub fn has_log_ending(name: [u8]) -> Bool {
+  lower = name.lower_ascii()
+  lower.ends_with(".adi") or lower.ends_with(".adif")
+}
+
+pub fn is_named_like_log(path: Path) -> Bool {
+  path.name() is some(name) and has_log_ending(name.bytes)
+}
+
 // This is so even if neither is there yet.
 pub fn would_overwrite(output: Path, other: Path) -> Bool {
   claim if succeeds and not result {
