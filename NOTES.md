@@ -1,7 +1,7 @@
 # Notes
 
 ## Open questions about the spec
-- **Should `--log` refuse an ADIF file that wasn't named?** Only the named LOGs are protected. A captain who writes `--log run.adi`, meaning to name a position, gets the watcher's own lines added to that file.
+There are none.
 
 ## Rules that must always hold
 1. A contact is flagged as a band change exactly when its band differs from its position's previous contact, and fewer than ten corrected minutes have passed since that position's last band change.
@@ -10,7 +10,7 @@
 4. Deleting a contact withdraws every flag that depended on it.
 5. A temporary copy is never treated as a log.
 6. Nothing goes unchecked in silence: the captain is told of every log and record that couldn't be read.
-7. The watcher never changes a position's log.
+7. The watcher never changes a position's log, and never writes to an output that's named like one.
 
 ## Other rules
 **Contacts**

@@ -68,6 +68,15 @@ fn clash(outputs: Outputs, folder: Path, logs: [Text]) -> LogLine? {
     }
   }
 
+  // These come first, so that a path which can't be looked up gets the same answer.
+  if is_named_like_log(outputs.report) {
+    return why_misnamed("--report", outputs.report, folder, logs)
+  }
+
+  if is_named_like_log(outputs.journal) {
+    return why_misnamed("--log", outputs.journal, folder, logs)
+  }
+
   // Such a link could lead to a log that its position hasn't created yet.
   if is_dangling_link(outputs.report) or is_dangling_link(outputs.journal) {
     return "--report and --log can't be links to a missing file"
@@ -86,6 +95,15 @@ fn clash(outputs: Outputs, folder: Path, logs: [Text]) -> LogLine? {
   }
 
   none
+}
+
+fn why_misnamed(option: LogLine, output: Path, folder: Path, logs: [Text]) -> LogLine {
+  is_log = logs.any(name => would_overwrite(output, log_path(folder, name)) catch _ { false })
+  if is_log {
+    "{option} can't be one of the LOGs"
+  } else {
+    "{option} can't be an .adi or .adif file"
+  }
 }
 
 fn check_once(path: Path, positions: [Position], report_file: Path) {
