@@ -56,6 +56,25 @@ test "a fast clock is corrected before contacts are compared" with scenarios {
   })
 }
 
+test "a log with = in its name can be given an offset" with scenarios {
+  at_station(() => {
+    write_file("logs/run.adi", adif_log(["1200 K1ABC 20m"]))
+    write_file("logs/pos=2.adi", mult_log)
+    expect run_command("logs run.adi pos=2.adi --fast pos=2.adi=90s --once") == CommandResult {}
+    expect report_body() == """
+      0 early band changes, 1 duplicate
+
+      Position   Clock     Contacts  Flags
+      run.adi    correct          1      1
+      pos=2.adi  90s fast         1      0
+
+      Flag  Corrected time       Logged as  Position  Call   Band  Mode  Problem
+         1  2027-01-09 12:00:00  12:00:00   run.adi   K1ABC  20m   CW    duplicate of pos=2.adi at 2027-01-09 11:59:30
+
+      """
+  })
+}
+
 test "an offset may take a contact off the end of the calendar" with scenarios {
   at_station(() => {
     write_file("logs/run.adi", run_log.replace("20270109", "99991231"))
