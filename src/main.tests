@@ -75,6 +75,36 @@ test "a log with = in its name can be given an offset" with scenarios {
   })
 }
 
+// Names made of these can look like an offset, or like another log's name and offset.
+table NamePart | text: Str {
+  word         | "pos"
+  equals       | "="
+  length       | "90s"
+  ending       | ".adi"
+  space        | " "
+  accent       | "é"
+}
+
+type NameParts = List<NamePart> where 1 <= it.size <= 6
+
+test "any log can be given any offset" (parts: NameParts, seconds: u16, is_fast: Bool)
+    with scenarios {
+  set_time_limit(120s)
+  name = parts.map(part => part.text).join("")
+  offset = Duration.from_seconds(seconds)
+  (option, fast_by) = if is_fast { ("--fast", offset) } else { ("--slow", -offset) }
+  scenarios.run(main, autostart: false, () => {
+    write_file("logs/run.adi", run_log)
+    watcher = start_command("logs '{name}' '{name}=' {option} '{name}={seconds}s'")
+    wait(1s)
+    expect watcher.exit_code() is none
+    expect journal_lines()[..2].map(line => line.replace("\"", "")) == [
+      "info: watching position={name} fast_by={fast_by}",
+      "info: watching position={name}= fast_by=0s",
+    ]
+  })
+}
+
 test "an offset may take a contact off the end of the calendar" with scenarios {
   at_station(() => {
     write_file("logs/run.adi", run_log.replace("20270109", "99991231"))
@@ -108,6 +138,9 @@ table Mistake          | arguments: Str                               | message:
   two_offsets          | "logs run.adi --fast run.adi=1m --slow run.adi=1m" | "only one"
   no_unit              | "logs run.adi --fast run.adi=90"             | "--fast"
   negative             | "logs run.adi --slow run.adi=-1m"            | "--slow"
+  no_length            | "logs run.adi --fast run.adi"                | "--fast takes NAME=VALUE"
+  no_name              | "logs run.adi --slow =1m"                    | "--slow takes NAME=VALUE"
+  only_a_name          | "logs pos=2.adi --slow pos=2.adi --once"     | "--slow has to be a length of time"
   report_on_log        | "logs run.adi --report logs/../logs/run.adi" | "can't be one of the LOGs"
   report_on_future_log | "logs new.adi --report logs/new.adi"         | "can't be one of the LOGs"
   journal_on_log       | "logs run.adi --log logs/run.adi"            | "can't be one of the LOGs"
