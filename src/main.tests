@@ -57,7 +57,7 @@ test "a fast clock is corrected before contacts are compared" with scenarios {
 }
 
 test "a log with = in its name can be given an offset" with scenarios {
-  at_station(() => {
+  scenarios.run(main, autostart: false, () => {
     write_file("logs/run.adi", adif_log(["1200 K1ABC 20m"]))
     write_file("logs/pos=2.adi", mult_log)
     expect run_command("logs run.adi pos=2.adi --fast pos=2.adi=90s --once") == CommandResult {}
