@@ -1,6 +1,6 @@
 #!/usr/bin/env python3
-# Stops the watcher after its screen has stalled. It has to keep checking, and then exit with 0.
-import fcntl, os, pty, select, signal, struct, subprocess, tempfile, termios, time
+# Stops the watcher after its screen has stalled or gone. It has to keep checking, and exit with 0.
+import fcntl, os, pty, select, signal, socket, struct, subprocess, tempfile, termios, time
 from concurrent.futures import ThreadPoolExecutor
 from pathlib import Path
 
@@ -26,6 +26,28 @@ def terminal():
     return reader, writer
 
 
+def pipe():
+    return os.pipe()
+
+
+def local_socket():
+    return [end.detach() for end in socket.socketpair()]
+
+
+# Its packets and buffers are as small as a slow network's.
+def connection():
+    with socket.create_server(("127.0.0.1", 0)) as server:
+        server.setsockopt(socket.IPPROTO_TCP, socket.TCP_MAXSEG, 1400)
+        server.setsockopt(socket.SOL_SOCKET, socket.SO_RCVBUF, 16384)
+        writer = socket.create_connection(server.getsockname())
+        writer.setsockopt(socket.SOL_SOCKET, socket.SO_SNDBUF, 16384)
+        return server.accept()[0].detach(), writer.detach()
+
+
+def full_disk():
+    return None, os.open("/dev/full", os.O_WRONLY)
+
+
 # What becomes of a screen once it has stalled.
 def stays_stalled(reader, totals):
     pass
@@ -36,6 +58,10 @@ def is_read_again(reader, totals):
     while totals.encode() not in shown:
         assert select.select([reader], [], [], 30)[0], f"the screen never showed: {totals}"
         shown += os.read(reader, 65536)
+
+
+def is_closed(reader, totals):
+    os.close(reader)
 
 
 def check(screen, fate, duplicates):
@@ -71,7 +97,11 @@ def check(screen, fate, duplicates):
 # A script that's run in the background would otherwise pass on an ignored SIGINT.
 signal.signal(signal.SIGINT, signal.default_int_handler)
 
-cases = [(terminal, fate, 60) for fate in (stays_stalled, is_read_again)]
+# A terminal is filled by its drawings, and the others by a line for each duplicate.
+screens = [(terminal, 60), (pipe, 3000), (local_socket, 3000), (connection, 3000)]
+fates = [stays_stalled, is_read_again, is_closed]
+cases = [(screen, fate, duplicates) for screen, duplicates in screens for fate in fates]
+cases.append((full_disk, stays_stalled, 60))
 with ThreadPoolExecutor(len(cases)) as pool:
     runs = [pool.submit(check, *case) for case in cases]
 failures = [repr(run.exception()) for run in runs if run.exception()]

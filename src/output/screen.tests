@@ -7,7 +7,12 @@ type Room = Int where 0 <= it <= 100
 
 // Takes `room` more bytes, and then keeps the writer waiting until it gives up. It then has the
 // next of `later_rooms`, and after those it keeps up.
-type SlowReader { room: Int = 0, later_rooms: List<Room> = [], got: List<u8> = [] }
+type SlowReader {
+  room: Int = 0,
+  later_rooms: List<Room> = [],
+  got: List<u8> = [],
+  has_torn_a_write: Bool = false,  // The runtime would then exit with 101.
+}
 
 SlowReader is Stdout {
   fn write(edit self, _data: [u8]) { panic("a buffered write can't be given up") }
@@ -21,7 +26,9 @@ SlowReader is Stdout {
 
     _ = tasks.sleep(1h)
     @room = @later_rooms.pop() else 1_000_000
-    if taken.is_empty() { :timed_out } else { :torn(taken.size) }
+    if taken.is_empty() { return :timed_out }
+    @has_torn_a_write = true
+    :torn(taken.size)
   }
 }
 
@@ -56,4 +63,10 @@ test "a slow terminal never holds up the watch, and gets whole drawings" (rooms:
   drawings = text.split_text(go_home).list()[1..]
   expect drawings.all(drawing => drawing.ends_with(erase_rest_of_screen))
   expect drawings.last()?.contains("Warning: é{rooms.size}") == true
+}
+
+test "no write to a terminal is given up halfway, wherever it stalls" (rooms: List<Room>) {
+  Stdout.later_rooms = rooms
+  show_warnings(rooms.size + 1)
+  expect not Stdout.has_torn_a_write
 }
