@@ -11,6 +11,7 @@ There are none.
 5. A temporary copy is never treated as a log.
 6. Nothing goes unchecked in silence: the captain is told of every log and record that couldn't be read.
 7. The watcher never changes a position's log, and never writes to an output that's named like one.
+8. Once the final report and the watcher's own log are written, it exits with 0, whatever became of the screen.
 
 ## Other rules
 **Contacts**
@@ -45,4 +46,4 @@ There are none.
 - SIGTERM and SIGHUP stop the watcher as Ctrl-C does. It reads every log again, and waits up to 15 s for saves under way. A log counts as being saved for 10 s after it changes, unless it's whole and known to be closed. One that still does at the end gets a warning. A second Ctrl-C kills it, and leaves the interim report.
 - The log file is added to, and the report is replaced. If either can't be written at startup, the watcher exits. Later it warns and keeps trying, and exits with 1 if it still can't at the end.
 - An output isn't written if it's one of the logs under any name, or a link to a missing file. While a log links to a missing file, nor is an output that would be a new file in the folder. At startup that's a mistake on the command line, and later it's an output that can't be written.
-- If standard output isn't a terminal, it gets a line for each change. Closing it doesn't stop the watch, and nor does leaving it unread, as after Ctrl-S. It catches up when it's read again. If a terminal ever stalled in the middle of a drawing, as over a bad connection, the exit code is 101 in place of 0, though the report is written.
+- If standard output isn't a terminal, it gets a line for each change. Closing it doesn't stop the watch, and nor does leaving it unread, as after Ctrl-S. It catches up when it's read again. If it's still unread when the watcher stops, it gets up to 4 s, and the rest is dropped.

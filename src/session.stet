@@ -13,6 +13,9 @@ import ./watch/position_log { Position }
 // A screen that nobody is reading mustn't keep the program from ending.
 const screen_timeout = 2s
 
+// How soon a screen that's catching up gets its next turn.
+const screen_pause = 10ms
+
 pub data Outputs { journal: Path, report: Path }
 
 type Session {
@@ -37,7 +40,12 @@ pub fn run(folder: Path, positions: [Position], outputs: Outputs) {
     invariant session.folder.watches(folder, positions)
 
     session.show()
-    session.folder.wait()
+    if session.screen.is_catching_up {
+      tasks.limit_waits(screen_pause, () => session.folder.wait())
+    } else {
+      session.folder.wait()
+    }
+
     tasks.uncanceled(forever, () => session.step())
   }
 

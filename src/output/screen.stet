@@ -1,4 +1,5 @@
 // The live list on standard output.
+import io
 import printf
 import tasks
 import unicode
@@ -10,13 +11,29 @@ import ./wording
 // How long the watch waits for a screen that isn't being read, as after Ctrl-S.
 const patience = 100ms
 
-// A pipe takes this many bytes whole or not at all. A write that's torn changes the exit code.
-const piece_size = 4096
-
 // A terminal is redrawn in place. Anything else gets a line for each change.
-pub type Screen { is_terminal: Bool, drawn: Text = "", unprinted: List<u8> = [] }
+pub type Screen {
+  is_terminal: Bool,
+  piece_size: Int,
+  drawn: Text = "",
+  unprinted: List<u8> = [],
+  // Whether it was still taking bytes in its last turn, and has more to come.
+  pub readonly is_catching_up: Bool = false,
+}
 
-pub fn Screen.new() -> Screen { Screen { is_terminal: Terminal.is_terminal(:output) } }
+pub fn Screen.new() -> Screen {
+  is_terminal = Terminal.is_terminal(:output)
+  Screen { is_terminal, piece_size: whole_write_size(is_terminal) }
+}
+
+// How much can be written with no risk of giving up halfway. The runtime counts that as lost output
+// and exits with 101, even if the rest follows. A terminal or a socket can stall after any byte,
+// but a pipe takes 4,096 whole or not at all, and a file doesn't stall.
+fn whole_write_size(is_terminal: Bool) -> Int {
+  if is_terminal { return 1 }
+  stat = io.stat("/dev/stdout") catch _ { none }
+  if stat?.kind is some(:socket) { 1 } else { 4096 }
+}
 
 pub fn Screen.announce(edit self, event: Event, number: Int) {
   @add_line("{event.action.name} {flag_row(event.flag, number).join(" ")}")
@@ -68,7 +85,7 @@ const erase_rest_of_screen = "\u{1b}[J"
 // Writes until the task's time is up, and keeps the rest for next time.
 fn Screen.print(edit self) {
   var printed = 0
-  for piece in @unprinted.chunks(piece_size) {
+  for piece in @unprinted.chunks(@piece_size) {
     match Stdout.write_unbuffered(piece, 0) {
       :done => printed += piece.size
       :torn(size) => {
@@ -84,6 +101,7 @@ fn Screen.print(edit self) {
     }
   }
 
+  @is_catching_up = 0 < printed < @unprinted.size
   @unprinted.remove_range(0, printed)
 }
 

@@ -43,9 +43,12 @@ fn show_warnings(count: Int) {
   for i in 0..count * 2 {
     warning = "é{min(i, count - 1)}"
     if i < count { screen.warn(warning) }
-    began = Clock.monotonic()
-    screen.show(folder, Board.new(), [warning])
-    expect Clock.monotonic() - began <= 200ms
+    loop {
+      began = Clock.monotonic()
+      screen.show(folder, Board.new(), [warning])
+      expect Clock.monotonic() - began <= 200ms
+      if not screen.is_catching_up { break }
+    }
   }
 }
 
