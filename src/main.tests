@@ -611,6 +611,35 @@ test "a report that's made a link to a log during the contest isn't written" wit
   })
 }
 
+// Reads a log as its program would. Unlike `read_file`, this follows a link.
+fn read_log(name: Str) -> Text? {
+  var contents: Text? = none
+  as_logger(() => {
+    contents = io.read_text("logs/{name}") catch io.Error { reason: :missing, .. } { return }
+  })
+
+  contents
+}
+
+test "an output that a log links to isn't created" with scenarios {
+  option = each("--report", "--log")
+  at_station(() => {
+    as_logger(() => io.remove("logs/mult.adi"))
+    watcher = start_command("logs run.adi mult.adi {option} logs/report.txt")
+    wait(1s)
+    as_logger(() => {
+      io.remove("logs/report.txt")
+      file_details.make_symlink("report.txt", "logs/mult.adi")
+    })
+
+    append("run.adi", "1206 W1AW 20m")
+    wait(3s)
+    expect read_log("mult.adi") is none and read_file("logs/report.txt") is none
+    expect watcher.stdout()
+      .contains("can't write \"logs/report.txt\": it may lead to one of the LOGs")
+  })
+}
+
 // The ways in which two names can come to mean one file.
 type Join = link_to_log | link_to_future_log | hard_link | link_from_log | link_to_future_output
 
@@ -637,13 +666,13 @@ test "no log changes, however an output is joined to one during the contest" wit
     watcher = start_command("logs run.adi mult.adi spare.adi --log logs/flags --report logs/report")
     wait(1s)
     join(how, output)
-    spare_log = read_file("logs/spare.adi")
+    spare_log = read_log("spare.adi")
 
     append("mult.adi", "1230 G4XY 40m")
     wait(3s)
     watcher.signal(:int)
     exit_code = watcher.wait_for_exit(20s)
-    expect read_file("logs/run.adi") == run_log and read_file("logs/spare.adi") == spare_log
+    expect read_log("run.adi") == run_log and read_log("spare.adi") == spare_log
     expect exit_code == 1 and watcher.stderr().contains("logs/{output}")
   })
 }

@@ -115,6 +115,18 @@ pub fn LogFolder.protect_from(self, output: Path) {
     }
   }
 
+  // Nor may the output be a new file that a log's link could lead to.
+  claim if succeeds {
+    every file in @files {
+      may_create_target(output, file.path_in(@path), @path) returned false
+        or may_create_target(output, file.path_in(@path), @path) failed
+        or would_overwrite(output, file.path_in(@path)) failed
+    }
+  }
+
+  // Nor may it be a link that could lead to a log which isn't there yet.
+  claim if succeeds { is_dangling_link(output) returned false }
+
   refusal = LeadsToLog { output: output.display() }
   if is_dangling_link(output) { fail refusal }
   for file in @files {
