@@ -640,6 +640,20 @@ test "an output that a log links to isn't created" with scenarios {
   })
 }
 
+test "a log's link to the report is noticed even if it goes through the folder above"
+    with scenarios {
+  while_watching(_ => {
+    as_logger(() => {
+      io.rename("logs/mult.adi", "bandwatch-report.txt")
+      file_details.make_symlink("../bandwatch-report.txt", "logs/mult.adi")
+    })
+
+    append("run.adi", "1206 W1AW 20m")
+    wait(3s)
+    expect read_file("bandwatch-report.txt") == mult_log
+  })
+}
+
 // The ways in which two names can come to mean one file.
 type Join = link_to_log | link_to_future_log | hard_link | link_from_log | link_to_future_output
 
