@@ -691,6 +691,37 @@ test "no log changes, however an output is joined to one during the contest" wit
   })
 }
 
+// How a link in logs/ may be spelled, and the folder that it then leads to.
+table Route  | link: Path  | folder: Path {
+  direct     | "."         | "logs"
+  out_and_in | "../logs"   | "logs"
+  above      | ".."        | "."
+  beside     | "../backup" | "backup"
+}
+
+test "an output that a log links to is left alone, however the link is spelled" with scenarios {
+  set_time_limit(120s)
+  (route, option, has_contacts) = (each(Route.all), each("--log", "--report"), each(false, true))
+  output: Path = "{route.folder}/out"
+  at_station(() => {
+    write_file("backup/notes", "")
+    watcher = start_command("logs run.adi spare.adi {option} {output.display()}")
+    wait(1s)
+    as_logger(() => {
+      io.remove(output)
+      file_details.make_symlink("{route.link}/out", "logs/spare.adi")
+      if has_contacts { io.save(output, mult_log) }
+    })
+
+    append("run.adi", "1206 W1AW 20m")
+    wait(3s)
+    watcher.signal(:int)
+    expect watcher.wait_for_exit(20s) == 1 and watcher.stderr().contains("may lead to one of")
+    expect read_file(output.display().trim_prefix("./"))
+      == if has_contacts { mult_log } else { none }
+  })
+}
+
 test "a log that can't be looked up doesn't hold up the outputs" with scenarios {
   target: Path = each("../outside", "mult.adi", "run.adi/below")
   while_watching(watcher => {
