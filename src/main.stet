@@ -1,5 +1,6 @@
 // bandwatch FOLDER LOG... [--fast LOG=DURATION] [--slow LOG=DURATION] [--once]
 import cli
+import file_details
 import file_watch
 import io
 import sockets
@@ -25,6 +26,7 @@ claim never uses files except [
   io.is_within,
   io.is_same_file,
   io.list_names,
+  file_details.link_target,
   file_watch.watch_tree_filtered,
   file_watch.TreeWatch.next_skipping,
 ]

@@ -10,7 +10,9 @@ import unix
 import ../logs/adif
 import ../rules/contact { Flag }
 import ../rules/station
-import ./overlap { has_log_ending, is_dangling_link, may_create_target, would_overwrite }
+import ./overlap {
+  has_log_ending, is_dangling_link, links_to_name_of, may_create_target, would_overwrite,
+}
 import ./position_log { Position, PositionLog, Reading }
 
 // A save is a burst of events. This lets most of them end before the file is read.
@@ -119,8 +121,7 @@ pub fn LogFolder.protect_from(self, output: Path) {
   claim if succeeds {
     every file in @files {
       may_create_target(output, file.path_in(@path), @path) returned false
-        or may_create_target(output, file.path_in(@path), @path) failed
-        or would_overwrite(output, file.path_in(@path)) failed
+        or links_to_name_of(output, file.path_in(@path)) returned false
     }
   }
 
@@ -132,9 +133,9 @@ pub fn LogFolder.protect_from(self, output: Path) {
   for file in @files {
     log = file.path_in(@path)
 
-    // A log that can't be looked up has its own warning, and mustn't hold up the outputs.
+    // A log that can't be looked up has its own warning, and mustn't hold up an unrelated output.
     is_at_risk = (would_overwrite(output, log) or may_create_target(output, log, @path)) catch _ {
-      false
+      links_to_name_of(output, log)
     }
 
     if is_at_risk { fail refusal }

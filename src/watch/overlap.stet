@@ -1,6 +1,7 @@
 // Whether writing to one path would change the file at another.
 pub module
 
+import file_details
 import io
 
 // A log that the captain didn't name is known by this alone.
@@ -29,4 +30,10 @@ pub fn is_dangling_link(path: Path) -> Bool {
 // A log that links to a missing file could lead to any that's about to be created in its folder.
 pub fn may_create_target(output: Path, log: Path, folder: Path) -> Bool {
   is_dangling_link(log) and not io.exists(output) and io.is_within(output, folder)
+}
+
+// A link that leaves the folder can't be followed, so the name that it ends in is all that's known.
+pub fn links_to_name_of(output: Path, log: Path) -> Bool {
+  target = file_details.link_target(log) catch _ { return false }
+  output.name() is some(name) and target.split('/').last() == name.bytes[..]
 }
