@@ -49,8 +49,14 @@ claim before io.append_lines(path, _, _, _) {
 }
 
 // Nothing that's named like a log is ever written, whether or not it's one of the LOGs.
-claim before io.save(path, _, _) { not is_named_like_log(path) }
-claim before io.append_lines(path, _, _, _) { not is_named_like_log(path) }
+
+claim before io.save(path, _, _) {
+  any is_named_like_log(output) returned false { identical(path, output) }
+}
+
+claim before io.append_lines(path, _, _, _) {
+  any is_named_like_log(output) returned false { identical(path, output) }
+}
 
 // A link may be made at any time, so each save compares its output with the logs afresh.
 
