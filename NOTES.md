@@ -1,7 +1,9 @@
 # Notes
 
 ## Open questions about the spec
-There are none.
+1. Should a contact be written if an exchange isn't UTF-8, or it or the callsign has a control character? The ticket doesn't list these. For now it can't be written, since the entry would be garbled, and no other output passes such characters on.
+2. Should text after an exchange count as a wrong length? `<SRX_STRING:2>1A EMA` is sound ADIF for `1A` and a comment. For now it's believed, as it is for a callsign, so the entry lacks `EMA`.
+3. Should an entry be held back if the report can't be written? For now the entry is written first, so that the report can say whether it was. It then stays, and the exit code is 1.
 
 ## Rules that must always hold
 1. A contact is flagged as a band change exactly when its band differs from its position's previous contact, and fewer than ten corrected minutes have passed since that position's last band change.
@@ -10,8 +12,11 @@ There are none.
 4. Deleting a contact withdraws every flag that depended on it.
 5. A temporary copy is never treated as a log.
 6. Nothing goes unchecked in silence: the captain is told of every log and record that couldn't be read.
-7. The watcher never changes a position's log, and never writes to an output that's named like one.
-8. Once the final report and the watcher's own log are written, it exits with 0, whatever became of the screen.
+7. The watcher never changes a position's log, and never writes to an output that's named like one. The Cabrillo entry is an output too.
+8. Once the final report, the watcher's own log and any entry that was asked for are written, it exits with 0, whatever became of the screen.
+9. An entry has every contact of every log exactly once, on one line. If a contact can't be written or a log has a warning, there's no entry.
+10. Among the contacts that an entry keeps, none is an early band change, and each struck one would be if it alone were put back.
+11. Editing only an exchange changes no flag.
 
 ## Other rules
 **Contacts**
@@ -47,3 +52,12 @@ There are none.
 - The log file is added to, and the report is replaced. If either can't be written at startup, the watcher exits. Later it warns and keeps trying, and exits with 1 if it still can't at the end.
 - An output isn't written if it's one of the logs under any name, or a link to a missing file. While a log links to a missing file, nor is an output that would be a new file in the folder. At startup that's a mistake on the command line, and later it's an output that can't be written.
 - If standard output isn't a terminal, it gets a line for each change. Closing it doesn't stop the watch, and nor does leaving it unread, as after Ctrl-S. It catches up when it's read again. If it's still unread when the watcher stops, it gets up to 4 s, and the rest is dropped.
+
+**The Cabrillo entry**
+- An exchange field has a wrong length if it holds a `<`, or stops in the middle of a word, as `EU` does in `EU-005`. Two values differ unless they're the same byte for byte.
+- A FREQ with a wrong length counts as not a number.
+- Spaces around a name in `--sent` or `--received` are ignored.
+- A header is TAG and a colon, and then a space before any text. It can't have a control character, other than a tab. The tags that the watcher writes itself are START-OF-LOG, CALLSIGN, QSO, X-QSO and END-OF-LOG.
+- `--cabrillo -` is refused if standard output is one of the LOGs or another output.
+- If the entry can't be saved or printed, the report says `No entry was written`, and why.
+- A file that's listed as ignored isn't a warning, and doesn't hold up the entry.
