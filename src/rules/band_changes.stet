@@ -1,7 +1,7 @@
 // The ten-minute rule, for one position's contacts in the order they were made.
 import ./contact { Contact, Flag }
 
-const minimum_stay = 10m
+internal const minimum_stay = 10m
 
 // The first contact counts, since the position arrives on a band with it.
 spec fn changes_band(contacts: [Contact], i: Int) -> Bool {
@@ -9,7 +9,7 @@ spec fn changes_band(contacts: [Contact], i: Int) -> Bool {
 }
 
 // The index of the last band change before contact i.
-spec fn last_change(contacts: [Contact], i: Int) -> Int {
+internal spec fn last_change(contacts: [Contact], i: Int) -> Int {
   claim result >= 0 and (i <= 0 or result < i)
   claim if 0 < i <= contacts.size { changes_band(contacts, result) }
   claim every j in result + 1..i { not changes_band(contacts, j) }
@@ -18,7 +18,7 @@ spec fn last_change(contacts: [Contact], i: Int) -> Int {
   if changes_band(contacts, i - 1) { i - 1 } else { last_change(contacts, i - 1) }
 }
 
-spec fn changes_too_soon(contacts: [Contact], i: Int) -> Bool {
+internal spec fn changes_too_soon(contacts: [Contact], i: Int) -> Bool {
   i > 0
     and changes_band(contacts, i)
     and contacts[i].at - contacts[last_change(contacts, i)].at < 10m

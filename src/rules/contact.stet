@@ -17,3 +17,9 @@ pub type Rule = band_change | duplicate
 // `contact` breaks the rule because of the earlier contact `cause`. For a band change, that's the
 // one with which the position arrived on the band it left. For a duplicate, it's the one repeated.
 pub data Flag { rule: Rule, contact: Contact, cause: Contact }
+
+// What the Cabrillo entry does with a contact. A struck one has the corrected time from which its
+// position could change band.
+pub data Ruling { contact: Contact, held_until: Moment? }
+
+pub fn Ruling.is_struck(self) -> Bool { @held_until is not none }

@@ -37,12 +37,8 @@ pub fn problems(all: [Logged]) -> List<Problem> {
   var found = List<Problem>()
   for i, contact in made {
     own = made[..i].filter(other => other.log_name == contact.log_name)
-    if own.last() is some(previous) and previous.band != contact.band {
-      var arrival = own.size - 1
-      while arrival > 0 and own[arrival - 1].band == previous.band { arrival -= 1 }
-      if contact.minute - own[arrival].minute < 10 {
-        found.push(Problem { rule: "band_change", contact, cause: own[arrival] })
-      }
+    if left_too_soon(own, contact) is some(cause) {
+      found.push(Problem { rule: "band_change", contact, cause })
     }
 
     repeated = made[..i].first_where(other => {
@@ -54,6 +50,27 @@ pub fn problems(all: [Logged]) -> List<Problem> {
   }
 
   found
+}
+
+// If `contact` is an early band change after its position's `own`, returns the arrival on the band.
+fn left_too_soon(own: [Made], contact: Made) -> Made? {
+  previous = try own.last()
+  if previous.band == contact.band { return none }
+  var arrival = own.size - 1
+  while arrival > 0 and own[arrival - 1].band == previous.band { arrival -= 1 }
+  if contact.minute - own[arrival].minute < 10 { own[arrival] } else { none }
+}
+
+// The entry's contacts in order. A struck one has the minute from which it could have changed band.
+pub fn entered(all: [Logged]) -> List<(Made, Int?)> {
+  var kept = List<Made>(), lines = List<(Made, Int?)>()
+  for contact in in_order(all) {
+    arrival = left_too_soon(kept.filter(other => other.log_name == contact.log_name), contact)
+    if arrival is none { kept.push(contact) }
+    lines.push((contact, arrival.map(made => made.minute + 10)))
+  }
+
+  lines
 }
 
 fn in_order(all: [Logged]) -> List<Made> {

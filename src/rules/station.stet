@@ -3,8 +3,9 @@ pub module
 
 import ../logs/entry { Entry }
 import ./band_changes
-import ./contact { Contact, Flag }
+import ./contact { Contact, Flag, Ruling }
 import ./duplicates
+import ./strikes
 
 // Turns a position's entries into contacts. `fast_by` is negative for a clock that runs slow.
 pub fn contacts_of(position: Str, fast_by: Duration, entries: [Entry]) -> List<Contact> {
@@ -154,4 +155,9 @@ pub fn check(contacts: [Contact]) -> List<Flag> uses nothing {
   flags.append(early_changes(timeline))
   flags.sort_by(flag => flag.contact.at)
   flags
+}
+
+// Returns a ruling on each contact, in the order that the rules take them.
+pub fn rulings(contacts: [Contact]) -> List<Ruling> uses nothing {
+  strikes.decide(timeline_of(contacts))
 }

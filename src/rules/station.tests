@@ -64,16 +64,64 @@ fn as_made(contact: Contact) -> Made {
   }
 }
 
-test "flags the same contacts as a plain model, with the same causes" (all: List<Logged>) {
-  contacts = Seat.all.flat_map(seat => {
+fn contacts_in(all: [Logged]) -> List<Contact> {
+  Seat.all.flat_map(seat => {
     entries = all.filter(logged => logged.seat == seat).map(logged => entry_of(logged))
     contacts_of(seat.log_name, 1m * seat.fast_minutes, entries)
   })
+}
 
-  found = check(contacts).map(flag => {
+test "flags the same contacts as a plain model, with the same causes" (all: List<Logged>) {
+  found = check(contacts_in(all)).map(flag => {
     Problem { rule: flag.rule.name, contact: as_made(flag.contact), cause: as_made(flag.cause) }
   })
 
   expected = model.problems(all)
   expect Set.of(found) == Set.of(expected) and found.size == expected.size
+}
+
+// Each struck contact's callsign, and when its position could change band.
+fn struck(contacts: [Contact]) -> List<Text> {
+  rulings(contacts).filter_map(ruling => {
+    "{ruling.contact.entry.call} {(try ruling.held_until) - Moment.epoch()}"
+  })
+}
+
+test "a flagged contact may be kept, and an unflagged one struck" {
+  run = contacts_of("run", 0s, [
+    entry(0m, "A"),
+    entry(2m, "B", :m40),
+    entry(3m, "C"),
+    entry(5m, "D", :m40),
+    entry(599s, "E", :m40),
+    entry(10m, "F", :m40),
+    entry(16m, "G", :m15),
+    entry(20m, "H", :m15),
+  ])
+  expect check(run).map(flag => flag.contact.entry.call) == ["B", "C", "D"]
+  expect struck(run) == ["B 600s", "D 600s", "E 600s", "G 1200s"]
+}
+
+test "a duplicate is kept or struck like any contact" {
+  run = contacts_of("run", 0s, [entry(0m, "A"), entry(0m, "B", :m40), entry(0m, "B", :m40)])
+  mult = contacts_of("mult", 0s, [entry(1m, "B", :m40)])
+  expect struck(run + mult) == ["B 600s", "B 600s"] and rulings(run + mult).size == 4
+  expect rulings([]).is_empty()
+}
+
+test "strikes the same contacts as a plain model" (all: List<Logged>) {
+  found = rulings(contacts_in(all)).map(ruling => {
+    (as_made(ruling.contact), ruling.held_until.map(at => (at - Moment.epoch()) / 1m))
+  })
+
+  expect found == model.entered(all)
+}
+
+test "no kept contact is flagged, and a struck one is if it's put back" (all: List<Logged>) {
+  ruled = rulings(contacts_in(all))
+  for back in ruled {
+    left = ruled.filter(ruling => not ruling.is_struck() or ruling == back)
+    early = check(left.map(ruling => ruling.contact)).filter(flag => flag.rule == :band_change)
+    expect early.first()?.contact == if back.is_struck() { back.contact } else { none }
+  }
 }
