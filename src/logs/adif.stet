@@ -5,8 +5,9 @@ import time
 import unicode
 import ./band { Band }
 import ./entry { Entry }
+import ./extras { Extras }
 
-// The fields that the rules need. All others are skipped.
+// The fields that the rules need. All others are skipped, unless they're asked for.
 pub table Field | tag: Str {
   call          | "CALL"
   date          | "QSO_DATE"
@@ -31,9 +32,10 @@ pub fn Fault.describe(self) -> Text {
 
 pub data BadRecord { number: Int, fault: Fault }
 
-// Every record of a file is in one of these lists, in the file's order.
+// Every record of a file is in `entries` or `bad_records`, in the file's order.
 pub data Parsed {
   entries: List<Entry> = [],
+  extras: List<Extras> = [],  // one for each entry
   bad_records: List<BadRecord> = [],
   is_adif: Bool = false,  // whether the file has the end of a header or of a record
 }
@@ -49,22 +51,22 @@ fn Parsed.record_count(self) -> Int { @entries.size + @bad_records.size }
 // A power cut can leave zeros where records were. Shorter runs are found in text such as UTF-16.
 const hole = "\u{0}\u{0}\u{0}\u{0}"
 
-pub fn parse(bytes: [u8]) -> Parsed uses nothing {
+pub fn parse(bytes: [u8], extra_fields: [Text] = []) -> Parsed uses nothing {
   var parsed = Parsed {}, at = 0
   while bytes[at..].find_bytes(hole) is some(size) {
-    parsed.read(bytes[at..at + size])
+    parsed.read(bytes[at..at + size], extra_fields)
     if not parsed.is_cut_short() { parsed.reject(:unfinished) }
     at = bytes.skip(at + size, "\u{0}")
   }
 
-  parsed.read(bytes[at..])
+  parsed.read(bytes[at..], extra_fields)
 
   // A binary file has holes too, but no records to report.
   if at > 0 and not parsed.is_adif { Parsed {} } else { parsed }
 }
 
 // Adds the records of a stretch that has no hole.
-fn Parsed.read(edit self, bytes: [u8]) {
+fn Parsed.read(edit self, bytes: [u8], extra_fields: [Text]) {
   var record = Record {}, record_start = 0, at = 0
   while next_token(bytes, edit at) is some(token) {
     match token {
@@ -72,6 +74,10 @@ fn Parsed.read(edit self, bytes: [u8]) {
         record.add(name, value)
         if stops_mid_word(value, bytes[at..]) and field_named(name) is some(field) {
           record.clipped.add(field)
+        }
+
+        if extra_fields.first_where(each => name.equals_no_case_ascii(each)) is some(extra) {
+          record.extras.add(extra, value, bytes[at..])
         }
       }
       :overrun => (record.is_begun, record.has_overrun) = (true, true)
@@ -101,6 +107,7 @@ fn Parsed.add(edit self, record: Record) {
 
   entry = record.entry() catch fault { return @reject(fault) }
   @entries.push(entry)
+  @extras.push(record.extras)
 }
 
 fn Parsed.reject(edit self, fault: Fault) {
@@ -193,6 +200,7 @@ type Record {
   repeated: Field? = none,
   has_overrun: Bool = false,
   clipped: Set<Field> = Set(),  // the fields of which only the start was read
+  extras: Extras = Extras.new(),
 }
 
 fn Record.add(edit self, name: [u8], value: [u8]) {

@@ -36,6 +36,7 @@ pub type LogFile {
 
 pub type LogFolder {
   path: Path,
+  extra_fields: List<Text>,  // what's read from each record for the Cabrillo entry
   pub readonly files: List<LogFile>,
   // The other files that are named like ADIF logs. Most are temporary copies, but the captain needs
   // to see if one is a position that was left off the command line.
@@ -48,7 +49,7 @@ pub type LogFolder {
   claim every method { @watches(old @path, (old self).positions()) }
 
 // Starts watching, and reads every log. Only the folder itself has to be there.
-pub fn LogFolder.open(path: Path, positions: [Position]) -> LogFolder {
+pub fn LogFolder.open(path: Path, positions: [Position], extra_fields: [Text] = []) -> LogFolder {
   claim before io.read(read, _) { is_log(read, path, positions) }
   claim if succeeds { result.watches(path, positions) }
 
@@ -56,7 +57,7 @@ pub fn LogFolder.open(path: Path, positions: [Position]) -> LogFolder {
 
   now = Clock.monotonic()
   files = positions.map(position => LogFile { log: PositionLog.new(position), read_at: now })
-  var folder = LogFolder { path, files, watch: none, sweep_at: now }
+  var folder = LogFolder { path, extra_fields, files, watch: none, sweep_at: now }
   _ = folder.refresh()
 
   // No log has been seen to change yet.
@@ -203,7 +204,7 @@ pub fn LogFolder.refresh(edit self) -> Bool {
 
   for edit file in @files {
     if file.read_at is some(time) and time <= Clock.monotonic() {
-      if file.reread(@path) { has_news = true }
+      if file.reread(@path, @extra_fields) { has_news = true }
     }
   }
 
@@ -287,8 +288,8 @@ fn LogFile.note_change(edit self, now: MonotonicTime, is_closed: Bool) {
 }
 
 // Returns true if the log now has different contacts or warnings.
-fn LogFile.reread(edit self, folder: Path) -> Bool {
-  (reading, stat) = read_log(@path_in(folder))
+fn LogFile.reread(edit self, folder: Path, extra_fields: [Text]) -> Bool {
+  (reading, stat) = read_log(@path_in(folder), extra_fields)
   now = Clock.monotonic()
   if stat != @last_stat { @saving_until = now + position_log.long_patience }
   if reading is not :parsed(_) or (@is_closed and position_log.is_whole(reading)) {
@@ -301,13 +302,13 @@ fn LogFile.reread(edit self, folder: Path) -> Bool {
   verdict == :believed
 }
 
-fn read_log(file: Path) -> (Reading, io.Stat?) {
+fn read_log(file: Path, extra_fields: [Text]) -> (Reading, io.Stat?) {
   {
     stat = io.stat(file) else return (:missing, none)
 
     // Reading a named pipe could wait forever.
     if stat.kind is not :file { return (:unreadable("not a file"), stat) }
-    (:parsed(adif.parse(io.read(file))), stat)
+    (:parsed(adif.parse(io.read(file), extra_fields)), stat)
   } catch e {
     (if e.reason is :missing { :missing } else { :unreadable("{e.reason}") }, none)
   }

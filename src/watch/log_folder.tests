@@ -261,3 +261,16 @@ test "stopping gives up on a log that never settles, and says so" {
   )
   expect folder.warnings() == ["run.adi was still changing, so an earlier version is checked"]
 }
+
+test "editing only an exchange is read, and changes no flag" {
+  io.make_folders("logs")
+  log = adif_log(["1200 K1ABC 20m", "1201 G4XY 40m"]).replace("<EOR>", "<STX:1>1<EOR>")
+  io.save("logs/run.adi", log)
+  var folder = LogFolder.open("logs", [Position { name: "run.adi" }], ["STX"])
+  flags = folder.flags()
+  expect flags.size == 1 and folder.files[0].log.extras[1].get("STX") == "1"
+
+  io.save("logs/run.adi", log.replace("<STX:1>1", "<STX:1>2"))
+  folder.run_for(1s)
+  expect folder.flags() == flags and folder.files[0].log.extras[1].get("STX") == "2"
+}

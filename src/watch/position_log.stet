@@ -6,6 +6,7 @@
 pub module
 
 import ../logs/adif
+import ../logs/extras { Extras }
 import ../rules/contact { Contact }
 import ../rules/station
 
@@ -27,6 +28,7 @@ data Doubt { lost: Set<Contact>, since: MonotonicTime }
 pub type PositionLog {
   pub readonly position: Position,
   pub readonly contacts: List<Contact> = [],
+  pub readonly extras: List<Extras> = [],  // one for each contact
   // What couldn't be checked, and why.
   pub readonly warnings: List<Text> = [],
   // Each loss that has been seen, and none of whose contacts has been seen since. There may be
@@ -112,6 +114,12 @@ pub fn PositionLog.offer(
   }
 
   @doubts = []
+  match reading {
+    :parsed(parsed) => @extras = parsed.extras
+    :missing => @extras = []
+    :unreadable(_) => {}
+  }
+
   warnings = warnings_for(@position.name, reading)
   if contacts == @contacts and warnings == @warnings { return :unchanged }
 
