@@ -1,6 +1,8 @@
 // The amateur bands, as the ADIF standard names and bounds them.
 pub module
 
+import decimal { Unbounded }
+
 pub table Band | label: Str | low_mhz: F64 | high_mhz: F64 {
   m2190        | "2190m"    | 0.1357       | 0.1378
   m630         | "630m"     | 0.472        | 0.479
@@ -43,6 +45,25 @@ pub fn Band.from_label(label: Str) -> Band? {
 
 pub fn Band.from_mhz(mhz: F64) -> Band? {
   Band.all.first_where(band => band.low_mhz <= mhz <= band.high_mhz)
+}
+
+// Rounds a FREQ down to kHz. One that isn't a number in this band gives the band's lower edge.
+pub fn Band.khz(self, mhz: Str?) -> Int {
+  if mhz is some(text) and @holds(text) { whole_khz(text) } else { whole_khz("{@low_mhz}") }
+}
+
+fn Band.holds(self, mhz: Str) -> Bool {
+  number = Unbounded.read(mhz) else return false
+  number.compare(exact(@low_mhz)) >= 0 and number.compare(exact(@high_mhz)) <= 0
+}
+
+fn exact(edge: F64) -> Unbounded { Unbounded.read("{edge}") else panic("an edge is a number") }
+
+// This goes by the digits, since a float can fall just short of a whole number of kHz.
+fn whole_khz(mhz: Str) -> Int {
+  (digits, scale) = (decimal.split(mhz) else panic("it's a number")).significant()
+  width = digits.size + scale + 3
+  digits.first_bytes(width).pad_end(width, '0').to_int() else panic("it's in a band")
 }
 
 expect Band.from_label("20M") == :m20 and Band.from_label("21m") is none
