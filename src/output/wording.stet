@@ -9,6 +9,12 @@ internal fn time_of_day(at: Moment) -> Text {
 
 internal fn date_and_time(at: Moment) -> Text { "{time.date(at)} {time_of_day(at)}" }
 
+// As Cabrillo has it, with the seconds dropped.
+internal fn date_and_minute(at: Moment) -> Text {
+  time.TimeOfDay { hour, minute, .. } = time.time_of_day(at)
+  "{time.date(at)} {hour.zero_pad(2)}{minute.zero_pad(2)}"
+}
+
 internal fn clock(fast_by: Duration) -> Text {
   if fast_by == 0s { return "correct" }
   if fast_by > 0s { "{fast_by} fast" } else { "{-fast_by} slow" }
@@ -17,6 +23,11 @@ internal fn clock(fast_by: Duration) -> Text {
 internal fn call(contact: Contact) -> Text {
   if contact.occurrence == 1 { return contact.entry.call }
   "{contact.entry.call} (copy {contact.occurrence})"
+}
+
+// What finds a contact in its logging program.
+internal fn as_logged(contact: Contact) -> Text {
+  "{contact.position}, {date_and_time(contact.entry.logged_at)}, {call(contact)}"
 }
 
 // `write_time` is for the time of the flag's cause.

@@ -8,7 +8,7 @@ import system
 import tasks
 import unix
 import ../logs/adif
-import ../rules/contact { Flag }
+import ../rules/contact { Contact, Flag }
 import ../rules/station
 import ./overlap {
   has_log_ending, is_dangling_link, links_to_name_of, may_create_target, would_overwrite,
@@ -75,9 +75,9 @@ pub spec fn LogFolder.watches(self, path: Path, positions: [Position]) -> Bool {
   identical(@path, path) and @positions() == positions
 }
 
-pub fn LogFolder.flags(self) -> List<Flag> {
-  station.check(@files.flat_map(file => file.log.contacts))
-}
+pub fn LogFolder.contacts(self) -> List<Contact> { @files.flat_map(file => file.log.contacts) }
+
+pub fn LogFolder.flags(self) -> List<Flag> { station.check(@contacts()) }
 
 pub fn LogFolder.warnings(self) -> List<Text> {
   claim every file in @files {

@@ -1,0 +1,102 @@
+// The entry that the station submits, in the Cabrillo format.
+import unicode
+import ../logs/extras { Extras }
+import ../rules/contact { Contact, Ruling }
+import ../rules/station
+import ../watch/log_folder { LogFolder }
+import ./wording
+
+// What the captain chose. The callsign and the fields' names are in capitals.
+pub data Form { call: Text, headers: List<Text>, sent: List<Text>, received: List<Text> }
+
+// The folder has to be opened with these.
+pub fn Form.extra_fields(self) -> List<Text> { @sent + @received + ["FREQ"] }
+
+pub const own_tags: List<Text> = ["START-OF-LOG", "CALLSIGN", "QSO", "X-QSO", "END-OF-LOG"]
+
+pub data Draft { lines: List<Text>, struck: List<Ruling> }
+
+pub fn Draft.text(self) -> Text { "{@lines.join("\n")}\n" }
+
+pub data NoEntry { reasons: List<Text> }
+
+// Fails with every reason, if any contact would be left out or incomplete.
+pub fn compose(folder: LogFolder, form: Form) -> Draft uses nothing {
+  sources = sources_in(folder)
+  rulings = station.rulings(folder.contacts())
+  var reasons = folder.warnings()
+  var lines: List<Text> = ["START-OF-LOG: 3.0", "CALLSIGN: {form.call}"]
+  lines.extend(form.headers)
+  for ruling in rulings {
+    Source { place, index } = sources[ruling.contact]
+    line = contact_line(ruling, folder.files[place].log.extras[index], place, form) catch e {
+      reasons.extend(e.reasons)
+      continue
+    }
+
+    lines.push(line)
+  }
+
+  if not reasons.is_empty() { fail NoEntry { reasons } }
+  lines.push("END-OF-LOG:")
+  Draft { lines, struck: rulings.filter(ruling => ruling.is_struck()) }
+}
+
+// A log's place among the LOGs, and a contact's index in that log.
+data Source { place: Int, index: Int }
+
+fn sources_in(folder: LogFolder) -> Map<Contact, Source> {
+  var sources = Map<Contact, Source>()
+  for place, file in folder.files {
+    for index, contact in file.log.contacts { sources[contact] = Source { place, index } }
+  }
+
+  sources
+}
+
+fn contact_line(ruling: Ruling, extras: Extras, place: Int, form: Form) -> Text {
+  Contact { at, entry, .. } = ruling.contact
+  var faults = List<Text>()
+  if entry.call.chars.any(char => char.is_space()) {
+    faults.push("CALL has white space inside")
+  } else if has_control_char(entry.call) {
+    faults.push("CALL has a control character")
+  }
+
+  sent = exchange(extras, form.sent, edit faults)
+  received = exchange(extras, form.received, edit faults)
+  if not faults.is_empty() {
+    fail NoEntry { reasons: faults.map(fault => "{wording.as_logged(ruling.contact)}: {fault}") }
+  }
+
+  tag = if ruling.is_struck() { "X-QSO" } else { "QSO" }
+  khz = entry.band.khz(extras.get("FREQ") catch _ { none })
+  "{tag}: {khz} {mode_code(entry.mode)} {wording.date_and_minute(at)} {form.call} {sent}"
+    + " {entry.call} {received} {place}"
+}
+
+fn exchange(extras: Extras, fields: [Text], edit faults: List<Text>) -> Text {
+  var words = List<Text>()
+  for field in fields {
+    value = extras.get(field) catch flaw {
+      faults.push_unique("{field} {flaw.description}")
+      continue
+    }
+
+    text = unicode.upper(unicode.words(value).join(" "))
+    if has_control_char(text) { faults.push_unique("{field} has a control character") }
+    words.push(text)
+  }
+
+  words.join(" ")
+}
+
+fn has_control_char(text: Str) -> Bool { text.chars.any(char => char.is_unsafe_to_print()) }
+
+table mode_code(mode: Str) -> Str {
+  "CW"          => "CW"
+  "FM"          => "FM"
+  "SSB" or "AM" => "PH"
+  "RTTY"        => "RY"
+  else          => "DG"
+}
