@@ -3,7 +3,7 @@ stet 55 sha384:26ddffcae810c9e652173bd82c143449b901fbec22662ef3d37be99e9c436ea6b
 // All that this program may access. If its code needs more, stet check says what to add.
 limits src/main.stet
   may read $1, /dev/stdout
-  may edit $--report or bandwatch-report.txt, $--log or bandwatch.log
+  may edit $--report or bandwatch-report.txt, $--log or bandwatch.log, $--cabrillo
   only src/main, src/session, src/output/journal may use files except files.read
 
 // Log parsing.

@@ -1,16 +1,19 @@
 // bandwatch FOLDER LOG... [--fast LOG=DURATION] [--slow LOG=DURATION] [--once]
+//   [--cabrillo FILE --call CALL [--header LINE] [--sent FIELDS] [--received FIELDS]]
 import cli
 import file_details
 import file_watch
 import io
 import sockets
+import system
 import ./options { Options }
+import ./output/cabrillo { Form, NoEntry }
 import ./output/report
 import ./rules/board { Board }
+import ./rules/contact { Ruling }
 import ./session { Outputs }
 import ./watch/log_folder { LogFolder, log_path }
 import ./watch/overlap { is_dangling_link, is_named_like_log, may_create_target, would_overwrite }
-import ./watch/position_log { Position }
 
 // Enough for the last saves to settle, and for the report to be written.
 const time_to_stop = 1m
@@ -38,10 +41,14 @@ claim before io.read(path, _) {
   }
 }
 
-// The report and the journal are all that's ever written, and only once `clash` has passed them.
+// The report, the journal and the entry are all that's ever written, and only once `clash` or
+// `entry_clash` has passed them.
 
 claim before io.save(path, _, _) {
   any clash(outputs, _, _) returned none { identical(path, outputs.report) }
+    or any entry_clash(entry, _, _, _) returned none {
+      entry is some(file) and identical(path, file)
+    }
 }
 
 claim before io.append_lines(path, _, _, _) {
@@ -105,6 +112,24 @@ fn clash(outputs: Outputs, folder: Path, logs: [Text]) -> LogLine? {
   none
 }
 
+// `entry` is none for standard output.
+fn entry_clash(entry: Path?, outputs: Outputs, folder: Path, logs: [Text]) -> LogLine? {
+  file = try entry
+  if is_named_like_log(file) { return why_misnamed("--cabrillo", file, folder, logs) }
+  if is_dangling_link(file) { return "--cabrillo can't be a link to a missing file" }
+  if would_overwrite(file, outputs.report) { return "--cabrillo and --report have to differ" }
+  if would_overwrite(file, outputs.journal) { return "--cabrillo and --log have to differ" }
+  for name in logs {
+    log = log_path(folder, name)
+    if would_overwrite(file, log) { return "--cabrillo can't be one of the LOGs" }
+    if may_create_target(file, log, folder) {
+      return "--cabrillo can't be a new file in FOLDER while a LOG links to a missing file"
+    }
+  }
+
+  none
+}
+
 fn why_misnamed(option: LogLine, output: Path, folder: Path, logs: [Text]) -> LogLine {
   is_log = logs.any(name => would_overwrite(output, log_path(folder, name)) catch _ { false })
   if is_log {
@@ -114,13 +139,49 @@ fn why_misnamed(option: LogLine, output: Path, folder: Path, logs: [Text]) -> Lo
   }
 }
 
-fn check_once(path: Path, positions: [Position], report_file: Path) {
-  folder = LogFolder.open(path, positions)
-  var board = Board.new()
+fn check_once(options: Options, outputs: Outputs) -> u8 {
+  form = options.form()
+  fields = if form is some(asked) { asked.extra_fields() } else { List<Text>() }
+  folder = LogFolder.open(options.folder.path(), options.positions(), fields)
+  var board = Board.new(), exit_code: u8 = 0
   _ = board.update(folder.flags())
-  text = report.render(:final, folder, board, Clock.now())
-  folder.protect_from(report_file)
-  io.save(report_file, text)
+  var text = report.render(:final, folder, board, Clock.now())
+
+  // The entry comes first, so that the report can say what became of it.
+  if form is some(asked) {
+    text.add(report.struck_section(write_entry(options, outputs, folder, asked)) catch e {
+      for reason in e.reasons { _ = report_failure(system.unquoted_line(reason)) }
+      exit_code = report_failure("no entry was written")
+      report.no_entry_section(e.reasons)
+    })
+  }
+
+  folder.protect_from(outputs.report)
+  io.save(outputs.report, text)
+  exit_code
+}
+
+// Returns the contacts that were struck.
+fn write_entry(options: Options, outputs: Outputs, folder: LogFolder, form: Form) -> List<Ruling> {
+  draft = cabrillo.compose(folder, form)
+  text = draft.text()
+  entry = options.cabrillo?.path()
+  {
+    if entry_clash(entry, outputs, options.folder.path(), options.logs) is some(mistake) {
+      fail cli.invalid("bandwatch", mistake)
+    }
+
+    if entry is some(file) {
+      folder.protect_from(file)
+      io.save(file, text)
+    } else {
+      io.write_stdout(text)
+    }
+  } catch e {
+    fail NoEntry { reasons: ["can't write the entry: {e}"] }
+  }
+
+  draft.struck
 }
 
 fn run(options: Options) -> u8 {
@@ -134,14 +195,18 @@ fn run(options: Options) -> u8 {
     report: options.report?.path() else "bandwatch-report.txt",
   }
 
+  // A path that can't be looked up is tried again with the entry, so that the report can say why.
+  if options.cabrillo is some(entry)
+      and (entry_clash(entry.path(), outputs, folder, options.logs) catch _ { none })
+        is some(mistake) {
+    return cli.report(cli.invalid("bandwatch", mistake))
+  }
+
   if clash(outputs, folder, options.logs) is some(mistake) {
     return cli.report(cli.invalid("bandwatch", mistake))
   }
 
-  if options.once {
-    check_once(folder, options.positions(), outputs.report)
-    return 0
-  }
+  if options.once { return check_once(options, outputs) }
 
   // A signal is how the contest ends, so it isn't passed on as the exit status.
   (exit_code, _) = sockets.until_signal([:int, :term, :hup], time_to_stop, () => {

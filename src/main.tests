@@ -10,7 +10,7 @@ import server/scenarios {
   set_disk_fault, start_command, wait, write_file,
 }
 import ./contest { Change, Contest, Told }
-import ./logs/samples { adif_log, adif_records }
+import ./logs/samples { adif_log, adif_records, contest_record }
 import ./rules/model { Logged, Seat }
 
 // run.adi leaves 20m too soon, and mult.adi repeats K1ABC.
@@ -907,5 +907,208 @@ test "a log that was left off the command line is pointed out" with scenarios {
     wait(3s)
     notice = "Ignored, as not named at startup: Spare.ADIF, mult.adi\n"
     expect screen_of(watcher).contains(notice) and report_body().contains(notice)
+  })
+}
+
+const to_entry = "--once --call W1AW --cabrillo"
+
+test "the entry merges the logs by corrected time" with scenarios {
+  at_station(() => {
+    write_file(
+      "logs/run.adi",
+      [
+        contest_record("120000 K1ABC 20m", "4", "<FREQ:6>14.025"),
+        contest_record("120500 G4XY 40m", "14", "<FREQ:5>7.010"),
+        contest_record("120800 DL1A 40m", "14", "<FREQ:5>7.010"),
+        contest_record("121100 OH2B 40m", "15", "<FREQ:5>7.010"),
+      ].join(""),
+    )
+    write_file(
+      "logs/mult.adi",
+      [
+        contest_record("120230 k1abc 20m", "4", "<FREQ:7>14.0257"),
+        contest_record("121230 JA1Z 15m", "25", "<FREQ:6>21.030"),
+      ].join(""),
+    )
+    expect run_command(
+      "logs run.adi mult.adi --fast mult.adi=90s --once --cabrillo - --call w1aw"
+        + " --header 'CONTEST: CQ-WW-CW' --header 'SOAPBOX: Good fun, 73'"
+    )
+      == CommandResult {
+        stdout: """
+          START-OF-LOG: 3.0
+          CALLSIGN: W1AW
+          CONTEST: CQ-WW-CW
+          SOAPBOX: Good fun, 73
+          QSO: 14025 CW 2027-01-09 1200 W1AW 599 5 K1ABC 599 4 0
+          QSO: 14025 CW 2027-01-09 1201 W1AW 599 5 K1ABC 599 4 1
+          X-QSO: 7010 CW 2027-01-09 1205 W1AW 599 5 G4XY 599 14 0
+          X-QSO: 7010 CW 2027-01-09 1208 W1AW 599 5 DL1A 599 14 0
+          QSO: 21030 CW 2027-01-09 1211 W1AW 599 5 JA1Z 599 25 1
+          QSO: 7010 CW 2027-01-09 1211 W1AW 599 5 OH2B 599 15 0
+          END-OF-LOG:
+
+          """,
+      }
+  })
+}
+
+const restless_log = [
+  "120000 K1A 20m",
+  "120200 K2B 40m",
+  "120300 K3C 20m",
+  "120500 K4D 40m",
+  "120959 K5E 40m",
+  "121000 K6F 40m",
+  "121600 K7G 15m",
+  "122000 K8H 15m",
+  "123000 K9I 10m",
+]
+  .map(contact => contest_record(contact))
+  .join("")
+
+const restless_entry = """
+  START-OF-LOG: 3.0
+  CALLSIGN: W1AW
+  QSO: 14000 CW 2027-01-09 1200 W1AW 599 5 K1A 599 4 0
+  X-QSO: 7000 CW 2027-01-09 1202 W1AW 599 5 K2B 599 4 0
+  QSO: 14000 CW 2027-01-09 1203 W1AW 599 5 K3C 599 4 0
+  X-QSO: 7000 CW 2027-01-09 1205 W1AW 599 5 K4D 599 4 0
+  X-QSO: 7000 CW 2027-01-09 1209 W1AW 599 5 K5E 599 4 0
+  QSO: 7000 CW 2027-01-09 1210 W1AW 599 5 K6F 599 4 0
+  X-QSO: 21000 CW 2027-01-09 1216 W1AW 599 5 K7G 599 4 0
+  QSO: 21000 CW 2027-01-09 1220 W1AW 599 5 K8H 599 4 0
+  QSO: 28000 CW 2027-01-09 1230 W1AW 599 5 K9I 599 4 0
+  END-OF-LOG:
+
+  """
+
+fn with_old_entry(scene: fn()) {
+  at_station(() => {
+    write_file("logs/run.adi", restless_log)
+    write_file("entry.log", "old\n")
+    scene()
+  })
+}
+
+test "the entry is printed or replaces FILE, and the report lists what's struck" with scenarios {
+  is_printed = each(true, false)
+  with_old_entry(() => {
+    expect run_command("logs run.adi --once") == CommandResult {}
+    flags = report_body()
+    expect has_totals("3 early band changes, 0 duplicates\n")
+    expect flags.lines().last_items(3).map(row => row.words().list()[5]).join(" ") == "K2B K3C K4D"
+
+    expect run_command("logs run.adi {to_entry} {if is_printed { "-" } else { "entry.log" }}")
+      == CommandResult { stdout: if is_printed { restless_entry } else { "" } }
+    expect read_file("entry.log") == if is_printed { "old\n" } else { restless_entry }
+    expect read_file("logs/run.adi") == restless_log and report_body() == flags + """
+
+      Struck from the entry: 4
+      Corrected time       Logged as  Position  Call  Band  Could change band from
+      2027-01-09 12:02:00  12:02:00   run.adi   K2B   40m   2027-01-09 12:10:00
+      2027-01-09 12:05:00  12:05:00   run.adi   K4D   40m   2027-01-09 12:10:00
+      2027-01-09 12:09:59  12:09:59   run.adi   K5E   40m   2027-01-09 12:10:00
+      2027-01-09 12:16:00  12:16:00   run.adi   K7G   15m   2027-01-09 12:20:00
+
+      """
+  })
+}
+
+test "the exchanges can be any fields, and a position is numbered by its place" with scenarios {
+  at_station(() => {
+    write_file(
+      "logs/b.adi",
+      """
+        <QSO_DATE:8>20270109<TIME_ON:6>235930<CALL:8> ja1z/p <BAND:3>20m<MODE:3>usb<STX:3>001<NAME:14> ann\r
+          marie <FREQ:7>14.3499<EOR>
+        <QSO_DATE:8>20270110<TIME_ON:4>0000<CALL:4>G4XY<BAND:3>20m<MODE:4>RTTY<STX:3>002<NAME:3>Bob<FREQ:5>7.040<EOR>
+        <QSO_DATE:8>20270110<TIME_ON:4>0000<CALL:4>G4XY<BAND:3>20m<MODE:4>RTTY<STX:3>003<NAME:3>Bob<FREQ:6>14.080<EOR>
+        """,
+    )
+    write_file(
+      "logs/a.adi",
+      """
+        <QSO_DATE:8>20270109<TIME_ON:6>235800<CALL:3>W2B<MODE:3>FT8<STX:3>001<NAME:2>Cy<FREQ:6>28.074<EOR>
+        <QSO_DATE:8>20270109<TIME_ON:6>235900<CALL:3>W3C<BAND:3>10m<MODE:2>FM<STX:3>002<NAME:2>Di<FREQ:4>29.7<EOR>
+        <QSO_DATE:8>20270109<TIME_ON:6>235959<CALL:3>W4D<BAND:3>10m<MODE:2>am<STX:3>003<NAME:2>Ed<EOR>
+        """,
+    )
+    write_file("logs/c.adi", "No contacts yet\n<ADIF_VER:5>3.1.4<EOH>\n")
+    expect run_command(
+      "logs b.adi c.adi a.adi --slow a.adi=2m --once --cabrillo - --call VP2/W1AW"
+        + " --sent {each("stx", "' Stx '")} --received Name"
+    )
+      == CommandResult {
+        stdout: """
+          START-OF-LOG: 3.0
+          CALLSIGN: VP2/W1AW
+          QSO: 14349 PH 2027-01-09 2359 VP2/W1AW 001 JA1Z/P ANN MARIE 0
+          QSO: 28074 DG 2027-01-10 0000 VP2/W1AW 001 W2B CY 2
+          QSO: 14000 RY 2027-01-10 0000 VP2/W1AW 002 G4XY BOB 0
+          QSO: 14080 RY 2027-01-10 0000 VP2/W1AW 003 G4XY BOB 0
+          QSO: 29700 FM 2027-01-10 0001 VP2/W1AW 002 W3C DI 2
+          QSO: 28000 PH 2027-01-10 0001 VP2/W1AW 003 W4D ED 2
+          END-OF-LOG:
+
+          """,
+      }
+
+    expect report_body().ends_with("\n\nStruck from the entry: 0\n")
+  })
+}
+
+fn expect_no_entry(arguments: Str, reasons: [Str]) {
+  lines = reasons.map(reason => "bandwatch: {reason}\n").join("")
+  expect run_command(arguments)
+    == CommandResult { exit_code: 1, stderr: "{lines}bandwatch: no entry was written\n" }
+  expect report_body().ends_with("\n\nNo entry was written\n{reasons.join("\n")}\n")
+  expect not report_body().contains("Struck") and read_file("entry.log") == "old\n"
+}
+
+test "a contact that can't be written stops the entry, and is still flagged" with scenarios {
+  with_old_entry(() => {
+    write_file(
+      "logs/run.adi",
+      [
+        contest_record("120000 K1ABC 20m").replace("<SRX_STRING:1>4", ""),
+        contest_record("120500 G4XY 40m", "14").replace("<RST_SENT:3>599", "<RST_SENT:2>  "),
+        contest_record("121600 DL1A 40m", "14"),
+      ].join(""),
+    )
+    expect_no_entry("logs run.adi {to_entry} {each("-", "entry.log")}", [
+      "run.adi, 2027-01-09 12:00:00, K1ABC: SRX_STRING is missing",
+      "run.adi, 2027-01-09 12:05:00, G4XY: RST_SENT is blank",
+    ])
+    expect report_body().contains("G4XY  40m   CW    left 20m after 5:00")
+  })
+}
+
+test "a log's warning stops the entry" with scenarios {
+  with_old_entry(() => {
+    as_logger(() => io.remove("logs/mult.adi"))
+    expect_no_entry("logs run.adi mult.adi {to_entry} entry.log", ["mult.adi is missing"])
+  })
+}
+
+test "an entry that can't be saved is a failure, and the report says why" with scenarios {
+  with_old_entry(() => {
+    expect_no_entry("logs run.adi {to_entry} nowhere/entry", [
+      "can't write the entry: \"nowhere/entry\": no such file or folder",
+    ])
+    expect_no_entry("logs run.adi {to_entry} entry.log/entry", [
+      "can't write the entry: \"entry.log/entry\": it isn't a folder",
+    ])
+  })
+}
+
+test "FILE is refused if it's named like a log, or without --once" with scenarios {
+  at_station(() => {
+    write_file("logs/spare.ADI", mult_log)
+    expect_refusal(
+      "logs run.adi {to_entry} {each("logs/spare.ADI", "new.adif", "logs/run.adi/a.adi")}",
+      "--cabrillo can't be an .adi or .adif file",
+    )
+    expect_refusal("logs run.adi --cabrillo entry.log --call W1AW", "--cabrillo needs --once")
   })
 }

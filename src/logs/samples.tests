@@ -14,3 +14,9 @@ pub fn adif_records(contacts: [Str]) -> Text {
 
   text
 }
+
+// Takes a contact such as "1205 K1ABC 20m", and returns its record with the default exchanges.
+pub fn contest_record(contact: Str, zone: Str = "4", more: Str = "") -> Text {
+  exchanges = "<RST_SENT:3>599<STX_STRING:1>5<RST_RCVD:3>599<SRX_STRING:{zone.size}>{zone}"
+  adif_records([contact]).replace("<EOR>", "{exchanges}{more}<EOR>")
+}

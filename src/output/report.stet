@@ -2,6 +2,7 @@
 import printf
 import unicode
 import ../rules/board { Board }
+import ../rules/contact { Ruling }
 import ../watch/log_folder { LogFolder }
 import ./wording
 
@@ -59,4 +60,33 @@ fn flags_table(board: Board) -> Text {
   }
 
   unicode.format_table(rows, [:right])
+}
+
+// When an entry was asked for, the report ends with one of these two.
+
+pub fn struck_section(struck: [Ruling]) -> Text {
+  heading = "\nStruck from the entry: {struck.size}\n"
+  if struck.is_empty() { return heading }
+
+  var rows: List<List<Text>> = [
+    ["Corrected time", "Logged as", "Position", "Call", "Band", "Could change band from"],
+  ]
+  for Ruling { contact, held_until } in struck {
+    rows.push([
+      wording.date_and_time(contact.at),
+      wording.time_of_day(contact.entry.logged_at),
+      contact.position,
+      wording.call(contact),
+      contact.entry.band.label,
+      wording.date_and_time(held_until else panic("the contact is struck")),
+    ])
+  }
+
+  heading + unicode.format_table(rows, [])
+}
+
+pub fn no_entry_section(reasons: [Text]) -> Text {
+  var text = "\nNo entry was written\n"
+  for reason in reasons { text.add("{printf.replace_control_chars(reason)}\n") }
+  text
 }
