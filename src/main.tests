@@ -1112,3 +1112,132 @@ test "FILE is refused if it's named like a log, or without --once" with scenario
     expect_refusal("logs run.adi --cabrillo entry.log --call W1AW", "--cabrillo needs --once")
   })
 }
+
+test "a mistake in the entry's options is refused, and nothing is written" with scenarios {
+  set_time_limit(120s)
+  needs_cabrillo = "--call, --header, --sent and --received need --cabrillo"
+  bad_header = "--header: has to be \"TAG: text\", with a TAG of capitals, digits and hyphens"
+  var cases: List<(Text, Text)> = [("--once --cabrillo entry.log", "--cabrillo needs --call")]
+  for option in ["--call W1AW", "--header 'A: b'", "--sent STX", "--received SRX"] {
+    cases.push(("--once {option}", needs_cabrillo))
+  }
+
+  for call in ["", "W1 AW", "W1-AW", "É1A"] {
+    cases.push(("{to_entry} - --call '{call}'", "--call: has to be letters, digits and /"))
+  }
+
+  for header in ["", "CLUB", ": x", "Club: x", "MY CLUB: x", " CLUB: x", "CLUB:x", "A_B: x"] {
+    cases.push(("{to_entry} - --header '{header}'", bad_header))
+  }
+
+  for line_break in ["\n", "\r", "\u{2028}"] {
+    cases.push(
+      (
+        "{to_entry} - --header 'SOAPBOX: a{line_break}QSO: b'",
+        "--header: has to be one line of text, with no control characters",
+      )
+    )
+  }
+
+  for tag in ["START-OF-LOG", "CALLSIGN", "QSO", "X-QSO", "END-OF-LOG"] {
+    cases.push(
+      (
+        "{to_entry} - --header 'A: b' --header '{tag}: x'",
+        "--header: can't have a tag that the watcher writes itself",
+      )
+    )
+  }
+
+  for option in ["--sent", "--received"] {
+    for fields in ["", "STX,", ",STX", "STX,,NAME", "STX, "] {
+      cases.push(
+        (
+          "{to_entry} - {option} '{fields}'",
+          "{option}: has to be ADIF fields, with commas between and none empty",
+        )
+      )
+    }
+  }
+
+  at_station(() => {
+    for (options, message) in cases { expect_refusal("logs run.adi {options}", message) }
+  })
+}
+
+test "a header is written as it was given" with scenarios {
+  header = each("SOAPBOX:", "X-2ND-OP: José\tQSO: 73 ", "QSO-COUNT: 9")
+  with_old_entry(() => {
+    expect run_command("logs run.adi {to_entry} - --header '{header}'").stdout
+      == restless_entry.replace("CALLSIGN: W1AW\n", "CALLSIGN: W1AW\n{header}\n")
+  })
+}
+
+test "FILE is refused wherever a report would be, and as another output" with scenarios {
+  set_time_limit(120s)
+  at_station(() => {
+    write_file("logs/spare.txt", mult_log)
+    write_file("report", "old")
+    as_logger(() => {
+      file_details.make_symlink("logs/run.adi", "link")
+      file_details.make_hard_link("logs/run.adi", "twin")
+      file_details.make_symlink("logs/new.txt", "dangling")
+      file_details.make_symlink("later", "logs/link.adi")
+      file_details.make_hard_link("report", "report-twin")
+    })
+
+    logs = "logs run.adi spare.txt new.txt link.adi {to_entry}"
+    for file in ["logs/run.adi", "logs/../logs/spare.txt", "logs/new.txt", "link", "twin"] {
+      expect_refusal(
+        "{logs.replace(" link.adi", "")} {file}",
+        "--cabrillo can't be one of the LOGs",
+      )
+    }
+
+    expect_refusal("{logs} dangling", "--cabrillo can't be a link to a missing file")
+    expect_refusal(
+      "{logs} logs/later",
+      "--cabrillo can't be a new file in FOLDER while a LOG links to a missing file",
+    )
+    for file in ["bandwatch-report.txt", "./out --report out", "report-twin --report report"] {
+      expect_refusal("{logs} {file}", "--cabrillo and --report have to differ")
+    }
+
+    for file in ["bandwatch.log", "logs/../out --log out"] {
+      expect_refusal("{logs} {file}", "--cabrillo and --log have to differ")
+    }
+
+    expect_refusal("{logs} entry.log --report link", "--report can't be one of the LOGs")
+  })
+}
+
+test "a full disk leaves the old entry" with scenarios {
+  with_old_entry(() => {
+    set_disk_fault(:full)
+    failure = run_command("logs run.adi {to_entry} entry.log")
+    set_disk_fault(:ok)
+    expect failure.exit_code == 1 and failure.stderr.contains("can't write the entry")
+    expect read_file("entry.log") == "old\n"
+  })
+}
+
+test "a report that can't be written is a failure, and the reasons are still given" with scenarios {
+  with_old_entry(() => {
+    failure = run_command("logs run.adi gone.adi {to_entry} entry.log --report nowhere/report")
+    expect failure.exit_code == 1 and read_file("entry.log") == "old\n"
+    expect failure.stderr.contains("gone.adi is missing") and failure.stderr.contains("nowhere")
+
+    expect run_command("logs run.adi {to_entry} entry.log --report nowhere/report").exit_code == 1
+    expect read_file("entry.log") == restless_entry
+  })
+}
+
+test "a reason can't send control characters to any output" with scenarios {
+  with_old_entry(() => {
+    write_file("logs/run.adi", contest_record("1206 W1\u{1b}[7M\u{7} 20m"))
+    failure = run_command("logs run.adi {to_entry} -")
+    expect failure.exit_code == 1 and failure.stdout == ""
+    for text in [failure.stderr, report_body()] {
+      expect text.contains("W1") and not text.contains("\u{1b}[7M") and not text.contains("\u{7}")
+    }
+  })
+}

@@ -15,7 +15,7 @@ pub data Options {
   log: cli.File?,  // where to record each flag raised or withdrawn (default: bandwatch.log)
   report: cli.File?,  // where to write the report (default: bandwatch-report.txt)
   once: Bool,  // write the report now, without watching
-  cabrillo: cli.FileOrDash?,  // with --once, where to write the entry (- for standard output)
+  cabrillo: cli.FileOrDash?,  // with --once, where to write the entry
   call: Callsign?,  // the station's callsign, for the entry
   header: List<Header>,  // a line for the entry, as in "CONTEST: CQ-WW-CW"
   sent: FieldNames?,  // the ADIF fields that were sent (default: RST_SENT,STX_STRING)
