@@ -114,7 +114,7 @@ fn clash(outputs: Outputs, folder: Path, logs: [Text]) -> LogLine? {
 
 // `entry` is none for standard output.
 fn entry_clash(entry: Path?, outputs: Outputs, folder: Path, logs: [Text]) -> LogLine? {
-  file = try entry
+  file = entry else return stdout_clash(outputs, folder, logs)
   if is_named_like_log(file) { return why_misnamed("--cabrillo", file, folder, logs) }
   if is_dangling_link(file) { return "--cabrillo can't be a link to a missing file" }
   if would_overwrite(file, outputs.report) { return "--cabrillo and --report have to differ" }
@@ -129,6 +129,19 @@ fn entry_clash(entry: Path?, outputs: Outputs, folder: Path, logs: [Text]) -> Lo
 
   none
 }
+
+// The shell may have sent standard output to a file, as with `>> run.adi`.
+fn stdout_clash(outputs: Outputs, folder: Path, logs: [Text]) -> LogLine? {
+  if is_stdout(outputs.report) { return "--cabrillo and --report have to differ" }
+  if is_stdout(outputs.journal) { return "--cabrillo and --log have to differ" }
+  if logs.any(name => is_stdout(log_path(folder, name))) {
+    return "--cabrillo can't be one of the LOGs"
+  }
+
+  none
+}
+
+fn is_stdout(path: Path) -> Bool { io.is_same_file("/dev/stdout", path) }
 
 fn why_misnamed(option: LogLine, output: Path, folder: Path, logs: [Text]) -> LogLine {
   is_log = logs.any(name => would_overwrite(output, log_path(folder, name)) catch _ { false })
