@@ -99,7 +99,7 @@ fn details_of(problem: Problem) -> Text {
 
 fn row_of(problem: Problem) -> Text {
   Problem { rule, contact, cause } = problem
-  seat = Seat.all.first_where(each => each.log_name == contact.log_name) else panic("no such seat")
+  seat = seat_of(contact)
   why = if rule == "duplicate" {
     "duplicate of {cause.log_name} at"
   } else {
@@ -120,3 +120,48 @@ fn time_of_day(minute: Int) -> Text {
 }
 
 fn date_and_time(minute: Int) -> Text { "2027-01-09 {time_of_day(minute)}" }
+
+// A log in which STX tells apart the contacts that are otherwise alike.
+pub fn Contest.numbered_adif(self, seat: Seat) -> Text {
+  var text = "", seen = Map<Text, Int>()
+  for line in @adif(seat).lines() {
+    contact = line.replace("<CALL:5> k1a ", "<CALL:3>K1A")
+    seen.increment(contact)
+    number = "{seen[contact]}"
+    text.add(line.replace("<EOR>", "<STX:{number.size}>{number}<EOR>"))
+  }
+
+  text
+}
+
+// The entry's lines for `--sent STX --received TIME_ON,BAND`, and the report's struck rows.
+pub fn Contest.entry(self) -> (List<Text>, List<Text>) {
+  var lines = List<Text>(), rows = List<Text>()
+  for (contact, free_from) in model.entered(@logs.flat_map(log => log)) {
+    seat = seat_of(contact)
+    logged_as = time_of_day(contact.minute + seat.fast_minutes)
+    line = [
+      if free_from is none { "QSO:" } else { "X-QSO:" },
+      if contact.band == "40m" { "7000" } else { "14000" },
+      if contact.mode == "SSB" { "PH" } else { "CW" },
+      date_and_time(contact.minute).replace(":", "").first_bytes(15),
+      "W1AW {contact.nth} {contact.call}",
+      logged_as.replace(":", "").first_bytes(4),
+      "{contact.band.upper_ascii()} {Int(seat)}",
+    ].join(" ")
+    lines.push(line)
+
+    if free_from is some(minute) {
+      rows.push(
+        "{date_and_time(contact.minute)} {logged_as} {contact.log_name} {call_of(contact)}"
+          + " {contact.band} {date_and_time(minute)}"
+      )
+    }
+  }
+
+  (lines, rows)
+}
+
+fn seat_of(contact: Made) -> Seat {
+  Seat.all.first_where(each => each.log_name == contact.log_name) else panic("no such seat")
+}

@@ -1241,3 +1241,32 @@ test "a reason can't send control characters to any output" with scenarios {
     }
   })
 }
+
+type Weekend = List<Logged> where 4 <= it.size <= 30
+
+test "the entry and the struck rows are a plain model's" (all: Weekend) with scenarios {
+  set_time_limit(120s)
+  contest = Contest.new(all)
+  (lines, rows) = contest.entry()
+  scenarios.run(main, autostart: false, () => {
+    for seat in Seat.all {
+      write_file("logs/{seat.log_name}", contest.numbered_adif(seat))
+    }
+
+    check = "logs run.adi mult.adi spare.adi --fast mult.adi=5m --slow spare.adi=5m"
+    expect run_command("{check} --once") == CommandResult {}
+    flags = report_body()
+
+    expect run_command("{check} {to_entry} entry.log --sent STX --received TIME_ON,BAND")
+      == CommandResult {}
+    expect read_file("entry.log")
+      == "START-OF-LOG: 3.0\nCALLSIGN: W1AW\n{lines.join("\n")}\nEND-OF-LOG:\n"
+    expect Seat.all.all(seat => read_file("logs/{seat.log_name}") == contest.numbered_adif(seat))
+
+    report = report_body()
+    table = report.strip_prefix("{flags}\nStruck from the entry: {rows.size}\n")
+      else panic("the flags have changed, or the count is wrong")
+    expect table.lines().last_items(rows.size).map(row => row.words().list().join(" ")) == rows
+    expect table.lines().size == if rows.is_empty() { 0 } else { rows.size + 1 }
+  })
+}

@@ -27,6 +27,18 @@ for position in 1 2 3 4 5 6; do
   }' > logs/$position.adi
 done
 
+# The entry has them all. A separate count by the rule strikes 7,500 at each position.
+entry='logs 1.adi 2.adi 3.adi 4.adi 5.adi 6.adi --once --call W1AW --cabrillo entry.log --report once.txt'
+"$PROGRAM" $entry --sent RST_SENT,OPERATOR --received RST_RCVD
+test "$(grep -c 'QSO: ' entry.log)" = 120000
+test "$(grep -c '^X-QSO: ' entry.log)" = 45000
+grep -qx 'Struck from the entry: 45000' once.txt
+
+# Each contact lacks both of the default strings.
+if "$PROGRAM" $entry 2> errors.txt; then exit 1; fi
+test "$(grep -c '_STRING is missing$' errors.txt)" = 240000
+test "$(grep -c '_STRING is missing$' once.txt)" = 240000
+
 "$PROGRAM" logs 1.adi 2.adi 3.adi 4.adi 5.adi 6.adi > /dev/null &
 watcher=$!
 trap 'kill $watcher 2> /dev/null || true' EXIT
