@@ -159,5 +159,13 @@ pub fn check(contacts: [Contact]) -> List<Flag> uses nothing {
 
 // Returns a ruling on each contact, in the order that the rules take them.
 pub fn rulings(contacts: [Contact]) -> List<Ruling> uses nothing {
+  claim result.map(ruling => ruling.contact) == timeline_of(contacts)
+  claim is_permutation(result.map(ruling => ruling.contact), contacts)
+  claim every i in 0..result.size { strikes.follows_rule(result, i) }
+  claim every position: Text { strikes.has_no_early_change(strikes.kept(result, position)) }
+  claim every i in 0..result.size {
+    if result[i].is_struck() { strikes.is_early_if_put_back(result, i) }
+  }
+
   strikes.decide(timeline_of(contacts))
 }
