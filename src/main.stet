@@ -114,6 +114,18 @@ fn clash(outputs: Outputs, folder: Path, logs: [Text]) -> LogLine? {
 
 // `entry` is none for standard output.
 fn entry_clash(entry: Path?, outputs: Outputs, folder: Path, logs: [Text]) -> LogLine? {
+  claim if succeeds and result is none and entry is some(output) {
+    would_overwrite(output, outputs.report) returned false
+      and would_overwrite(output, outputs.journal) returned false
+      and every name in logs {
+        would_overwrite(output, log_path(folder, name)) returned false
+      }
+  }
+
+  claim if succeeds and result is none and entry is none {
+    every name in logs { is_stdout(log_path(folder, name)) returned false }
+  }
+
   file = entry else return stdout_clash(outputs, folder, logs)
   if is_named_like_log(file) { return why_misnamed("--cabrillo", file, folder, logs) }
   if is_dangling_link(file) { return "--cabrillo can't be a link to a missing file" }
@@ -153,6 +165,8 @@ fn why_misnamed(option: LogLine, output: Path, folder: Path, logs: [Text]) -> Lo
 }
 
 fn check_once(options: Options, outputs: Outputs) -> u8 {
+  claim if succeeds and write_entry failed { result == 1 }
+
   form = options.form()
   fields = if form is some(asked) { asked.extra_fields() } else { List<Text>() }
   folder = LogFolder.open(options.folder.path(), options.positions(), fields)
@@ -176,6 +190,22 @@ fn check_once(options: Options, outputs: Outputs) -> u8 {
 
 // Returns the contacts that were struck.
 fn write_entry(options: Options, outputs: Outputs, folder: LogFolder, form: Form) -> List<Ruling> {
+  // Nothing is written but a whole entry.
+  claim before io.save(_, data, _) {
+    any cabrillo.compose(_, _) returned whole { data == whole.text().bytes }
+  }
+
+  claim before io.write_stdout(data) {
+    any cabrillo.compose(_, _) returned whole { data == whole.text().bytes }
+      and any entry_clash(checked, _, _, _) returned none { checked is none }
+  }
+
+  claim before entry_clash(_, _, path, logs) {
+    identical(path, options.folder.path()) and logs == options.logs
+  }
+
+  claim if succeeds { io.save returned _ or io.write_stdout returned _ }
+
   draft = cabrillo.compose(folder, form)
   text = draft.text()
   entry = options.cabrillo?.path()

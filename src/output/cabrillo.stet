@@ -18,16 +18,43 @@ pub data Draft { lines: List<Text>, struck: List<Ruling> }
 
 pub fn Draft.text(self) -> Text { "{@lines.join("\n")}\n" }
 
-pub data NoEntry { reasons: List<Text> }
+pub data NoEntry { reasons: List<Text> } where not reasons.is_empty()
 
 // Fails with every reason, if any contact would be left out or incomplete.
 pub fn compose(folder: LogFolder, form: Form) -> Draft uses nothing {
+  // No entry is partial.
+  claim if succeeds {
+    every file in folder.files { file.log.warnings.is_empty() }
+  }
+
+  claim if succeeds {
+    result.lines.size == form.headers.size + folder.contacts().size + 3
+  }
+
+  claim if succeeds {
+    every i, ruling in station.rulings(folder.contacts()) {
+      is_line_for(result.lines[2 + form.headers.size + i], ruling, folder, form)
+    }
+  }
+
+  claim if succeeds {
+    result.struck == station.rulings(folder.contacts()).filter(ruling => ruling.is_struck())
+  }
+
   sources = sources_in(folder)
   rulings = station.rulings(folder.contacts())
   var reasons = folder.warnings()
   var lines: List<Text> = ["START-OF-LOG: 3.0", "CALLSIGN: {form.call}"]
   lines.extend(form.headers)
-  for ruling in rulings {
+  for done, ruling in rulings {
+    invariant if reasons.is_empty() {
+      folder.warnings().is_empty()
+        and lines.size == 2 + form.headers.size + done
+        and every i in 0..done {
+          is_line_for(lines[2 + form.headers.size + i], rulings[i], folder, form)
+        }
+    }
+
     Source { place, index } = sources[ruling.contact]
     line = contact_line(ruling, folder.files[place].log.extras[index], place, form) catch e {
       reasons.extend(e.reasons)
@@ -42,13 +69,36 @@ pub fn compose(folder: LogFolder, form: Form) -> Draft uses nothing {
   Draft { lines, struck: rulings.filter(ruling => ruling.is_struck()) }
 }
 
+// Whether a line is made from that contact's own record, and its log's place.
+spec fn is_line_for(line: Str, ruling: Ruling, folder: LogFolder, form: Form) -> Bool {
+  any place, file in folder.files {
+    any index, extras in file.log.extras {
+      file.log.contacts.get(index) == ruling.contact
+        and contact_line(ruling, extras, place, form) succeeds
+        and line == contact_line(ruling, extras, place, form)
+    }
+  }
+}
+
 // A log's place among the LOGs, and a contact's index in that log.
 data Source { place: Int, index: Int }
 
+spec fn Source.holds(self, contact: Contact, folder: LogFolder) -> Bool {
+  folder.files.get(@place) is some(file) and file.log.contacts.get(@index) == contact
+}
+
 fn sources_in(folder: LogFolder) -> Map<Contact, Source> {
+  claim every contact, source in result { source.holds(contact, folder) }
+
   var sources = Map<Contact, Source>()
   for place, file in folder.files {
-    for index, contact in file.log.contacts { sources[contact] = Source { place, index } }
+    invariant every contact, source in sources { source.holds(contact, folder) }
+
+    for index, contact in file.log.contacts {
+      invariant every other, source in sources { source.holds(other, folder) }
+
+      sources[contact] = Source { place, index }
+    }
   }
 
   sources
