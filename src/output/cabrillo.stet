@@ -92,13 +92,7 @@ fn sources_in(folder: LogFolder) -> Map<Contact, Source> {
 
   var sources = Map<Contact, Source>()
   for place, file in folder.files {
-    invariant every contact, source in sources { source.holds(contact, folder) }
-
-    for index, contact in file.log.contacts {
-      invariant every other, source in sources { source.holds(other, folder) }
-
-      sources[contact] = Source { place, index }
-    }
+    for index, contact in file.log.contacts { sources[contact] = Source { place, index } }
   }
 
   sources

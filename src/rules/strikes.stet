@@ -109,7 +109,6 @@ internal fn decide(timeline: [Contact]) -> List<Ruling> {
     spec earlier = rulings
     spec before = kept(rulings, contact.position)
     proof ignores_later(before, [contact], before.size)
-    prove is_arrival(arrivals.get(contact.position), before)
 
     var held_until: Moment? = none
     match arrivals.get(contact.position) {
@@ -121,8 +120,6 @@ internal fn decide(timeline: [Contact]) -> List<Ruling> {
     }
 
     rulings.push(Ruling { contact, held_until })
-    prove rulings[..done] == earlier
-    prove follows_rule(rulings, done)
     prove every i in 0..done { follows_rule(rulings, i) } by {
       prove follows_rule(earlier, i)
       prove rulings[..i] == earlier[..i]
