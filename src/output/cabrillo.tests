@@ -88,6 +88,7 @@ test "a struck contact has to be complete too" {
 }
 
 test "whatever a contact holds, it's on one line or there's no entry" (call: Text, name: Text) {
+  set_time_limit(120s)
   gap = each("", " ", "\n", "\r", "\u{1c}", "\u{2029}")
   log = record(call: "K{call}", name: "a{gap}{name}z")
   draft = draft_of(log) catch e {

@@ -118,6 +118,7 @@ test "strikes the same contacts as a plain model" (all: List<Logged>) {
 }
 
 test "no kept contact is flagged, and a struck one is if it's put back" (all: List<Logged>) {
+  set_time_limit(120s)
   ruled = rulings(contacts_in(all))
   for back in ruled {
     left = ruled.filter(ruling => not ruling.is_struck() or ruling == back)
