@@ -1,9 +1,7 @@
 # Notes
 
 ## Open questions about the spec
-1. Should a contact be written if an exchange isn't UTF-8, or it or the callsign has a control character? The ticket doesn't list these. For now it can't be written, since the entry would be garbled, and no other output passes such characters on.
-2. Should text after an exchange count as a wrong length? `<SRX_STRING:2>1A EMA` is sound ADIF for `1A` and a comment. For now it's believed, as it is for a callsign, so the entry lacks `EMA`.
-3. Should an entry be held back if the report can't be written? For now the entry is written first, so that the report can say whether it was. It then stays, and the exit code is 1.
+None.
 
 ## Rules that must always hold
 1. A contact is flagged as a band change exactly when its band differs from its position's previous contact, and fewer than ten corrected minutes have passed since that position's last band change.
@@ -55,9 +53,11 @@
 
 **The Cabrillo entry**
 - An exchange field has a wrong length if it holds a `<`, or stops in the middle of a word, as `EU` does in `EU-005`. Two values differ unless they're the same byte for byte.
+- Text after an exchange is a comment, as it is after a callsign.
 - A FREQ with a wrong length counts as not a number.
 - Spaces around a name in `--sent` or `--received` are ignored.
 - A header is TAG and a colon, and then a space before any text. It can't have a control character, other than a tab. The tags that the watcher writes itself are START-OF-LOG, CALLSIGN, QSO, X-QSO and END-OF-LOG.
 - `--cabrillo -` is refused if standard output is one of the LOGs or another output.
 - If the entry can't be saved or printed, the report says `No entry was written`, and why.
+- The entry is written before the report. If the report then can't be written, the entry stays, and the exit code is 1.
 - A file that's listed as ignored isn't a warning, and doesn't hold up the entry.
