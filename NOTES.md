@@ -15,6 +15,8 @@ None.
 9. An entry has every contact of every log exactly once, on one line. If a contact can't be written or a log has a warning, there's no entry.
 10. Among the contacts that an entry keeps, none is an early band change, and each struck one would be if it alone were put back.
 11. Editing only an exchange changes no flag.
+12. No `QSO:` line is for a contact outside the contest.
+13. The contest's hours change no flag.
 
 ## Other rules
 **Contacts**
@@ -45,7 +47,7 @@ None.
 - Other .adi and .adif files in the folder are listed as ignored, on a terminal and in the report, in case a position was forgotten.
 
 **Outputs**
-- The contest ends when the watcher stops.
+- The watch has no set hours, and goes on until the watcher is stopped.
 - SIGTERM and SIGHUP stop the watcher as Ctrl-C does. It reads every log again, and waits up to 15 s for saves under way. A log counts as being saved for 10 s after it changes, unless it's whole and known to be closed. One that still does at the end gets a warning. A second Ctrl-C kills it, and leaves the interim report.
 - The log file is added to, and the report is replaced. If either can't be written at startup, the watcher exits. Later it warns and keeps trying, and exits with 1 if it still can't at the end.
 - An output isn't written if it's one of the logs under any name, or a link to a missing file. While a log links to a missing file, nor is an output that would be a new file in the folder. At startup that's a mistake on the command line, and later it's an output that can't be written.
@@ -61,3 +63,8 @@ None.
 - If the entry can't be saved or printed, the report says `No entry was written`, and why.
 - The entry is written before the report. If the report then can't be written, the entry stays, and the exit code is 1.
 - A file that's listed as ignored isn't a warning, and doesn't hold up the entry.
+
+**The contest's hours**
+- A contact is outside the contest if its corrected time is before the minute of `--start`, or after the minute of `--end`. The last minute includes any fraction of its last second.
+- A contact outside the contest plays no part in which others are struck, as rule 10 requires. So a position's ten minutes start with its first contact inside the contest, whichever band it warmed up on.
+- `24:00` isn't a time. Midnight is `00:00` of the next day.
