@@ -1,7 +1,7 @@
 // A contest that tests can draw at random, and what the watcher's outputs should say about it.
 pub module
 
-import ./rules/model { Logged, Made, Problem, Seat }
+import ./rules/model { Logged, Made, Period, Problem, Seat }
 
 // A place counts from the top of the seat's log, and wraps around.
 pub type Place = Int where 0 <= it <= 7
@@ -137,11 +137,11 @@ pub fn Contest.numbered_adif(self, seat: Seat) -> Text {
 // The entry's lines for `--sent STX --received TIME_ON,BAND`, and the report's struck rows.
 pub fn Contest.entry(self) -> (List<Text>, List<Text>) {
   var lines = List<Text>(), rows = List<Text>()
-  for (contact, free_from) in model.entered(@logs.flat_map(log => log)) {
+  for (contact, fate) in model.entered(@logs.flat_map(log => log), Period {}) {
     seat = seat_of(contact)
     logged_as = time_of_day(contact.minute + seat.fast_minutes)
     line = [
-      if free_from is none { "QSO:" } else { "X-QSO:" },
+      if fate is :claimed { "QSO:" } else { "X-QSO:" },
       if contact.band == "40m" { "7000" } else { "14000" },
       if contact.mode == "SSB" { "PH" } else { "CW" },
       date_and_time(contact.minute).replace(":", "").first_bytes(15),
@@ -151,7 +151,7 @@ pub fn Contest.entry(self) -> (List<Text>, List<Text>) {
     ].join(" ")
     lines.push(line)
 
-    if free_from is some(minute) {
+    if fate is :struck(minute) {
       rows.push(
         "{date_and_time(contact.minute)} {logged_as} {contact.log_name} {call_of(contact)}"
           + " {contact.band} {date_and_time(minute)}"

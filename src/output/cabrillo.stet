@@ -2,12 +2,19 @@
 import unicode
 import ../logs/extras { Extras }
 import ../rules/contact { Contact, Ruling }
+import ../rules/hours { Hours }
 import ../rules/station
 import ../watch/log_folder { LogFolder }
 import ./wording
 
 // What the captain chose. The callsign and the fields' names are in capitals.
-pub data Form { call: Text, headers: List<Text>, sent: List<Text>, received: List<Text> }
+pub data Form {
+  call: Text,
+  headers: List<Text>,
+  sent: List<Text>,
+  received: List<Text>,
+  hours: Hours = Hours {},
+}
 
 // The folder has to be opened with these.
 pub fn Form.extra_fields(self) -> List<Text> { @sent + @received + ["FREQ"] }
@@ -32,17 +39,18 @@ pub fn compose(folder: LogFolder, form: Form) -> Draft uses nothing {
   }
 
   claim if succeeds {
-    every i, ruling in station.rulings(folder.contacts()) {
+    every i, ruling in station.rulings(folder.contacts(), form.hours) {
       is_line_for(result.lines[2 + form.headers.size + i], ruling, folder, form)
     }
   }
 
   claim if succeeds {
-    result.struck == station.rulings(folder.contacts()).filter(ruling => ruling.is_struck())
+    result.struck
+      == station.rulings(folder.contacts(), form.hours).filter(ruling => ruling.is_struck())
   }
 
   sources = sources_in(folder)
-  rulings = station.rulings(folder.contacts())
+  rulings = station.rulings(folder.contacts(), form.hours)
   var reasons = folder.warnings()
   var lines: List<Text> = ["START-OF-LOG: 3.0", "CALLSIGN: {form.call}"]
   lines.extend(form.headers)
@@ -113,7 +121,7 @@ fn contact_line(ruling: Ruling, extras: Extras, place: Int, form: Form) -> Text 
     fail NoEntry { reasons: faults.map(fault => "{wording.as_logged(ruling.contact)}: {fault}") }
   }
 
-  tag = if ruling.is_struck() { "X-QSO" } else { "QSO" }
+  tag = if ruling.is_kept() { "QSO" } else { "X-QSO" }
   khz = entry.band.khz(extras.get("FREQ") catch _ { none })
   "{tag}: {khz} {mode_code(entry.mode)} {wording.date_and_minute(at)} {form.call} {sent}"
     + " {entry.call} {received} {place}"

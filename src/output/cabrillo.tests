@@ -1,5 +1,6 @@
 import io
 import system { Disks, FakeDisk }
+import time
 import unix { FakeWatch }
 import ../watch/position_log { Position }
 
@@ -85,6 +86,25 @@ test "a field may be in both exchanges, and is then one reason" {
 test "a struck contact has to be complete too" {
   expect reasons_for(record() + record("120100", name: "").replace("20m", "40m"))
     == ["run.adi, 2027-01-09 12:01:00, K1A: NAME is blank"]
+}
+
+const from_noon = Form {
+  ..plain_form,
+  hours: Hours { first_minute: time.parse("2027-01-09T12:00:00Z") },
+}
+
+test "a contact outside the contest keeps its place, and isn't claimed or struck" {
+  draft = draft_of(record("120030") + record("120029"), 30s, from_noon)
+  expect draft.struck.is_empty()
+    and draft.lines[2..4] == [
+      "X-QSO: 14000 CW 2027-01-09 1159 W1AW 1 K1A ANN NY 0",
+      "QSO: 14000 CW 2027-01-09 1200 W1AW 1 K1A ANN NY 0",
+    ]
+}
+
+test "a contact outside the contest has to be complete too" {
+  expect reasons_for(record("115959", name: ""), form: from_noon)
+    == ["run.adi, 2027-01-09 11:59:59, K1A: NAME is blank"]
 }
 
 test "whatever a contact holds, it's on one line or there's no entry" (call: Text, name: Text) {

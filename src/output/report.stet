@@ -71,14 +71,15 @@ pub fn struck_section(struck: [Ruling]) -> Text {
   var rows: List<List<Text>> = [
     ["Corrected time", "Logged as", "Position", "Call", "Band", "Could change band from"],
   ]
-  for Ruling { contact, held_until } in struck {
+  for Ruling { contact, verdict } in struck {
+    :struck(held_until) = verdict else panic("the contact is struck")
     rows.push([
       wording.date_and_time(contact.at),
       wording.time_of_day(contact.entry.logged_at),
       contact.position,
       wording.call(contact),
       contact.entry.band.label,
-      wording.date_and_time(held_until else panic("the contact is struck")),
+      wording.date_and_time(held_until),
     ])
   }
 

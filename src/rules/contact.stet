@@ -18,8 +18,16 @@ pub type Rule = band_change | duplicate
 // one with which the position arrived on the band it left. For a duplicate, it's the one repeated.
 pub data Flag { rule: Rule, contact: Contact, cause: Contact }
 
-// What the Cabrillo entry does with a contact. A struck one has the corrected time from which its
-// position could change band.
-pub data Ruling { contact: Contact, held_until: Moment? }
+// What the Cabrillo entry does with a contact.
+pub data Ruling { contact: Contact, verdict: Verdict }
 
-pub fn Ruling.is_struck(self) -> Bool { @held_until is not none }
+pub type Verdict =
+  | kept
+  | struck(Moment)  // the corrected time from which its position could change band
+  | outside         // of the contest's hours
+
+pub fn Ruling.is_kept(self) -> Bool { @verdict is :kept }
+
+pub fn Ruling.is_struck(self) -> Bool { @verdict is :struck(_) }
+
+pub fn Ruling.is_outside(self) -> Bool { @verdict is :outside }

@@ -61,13 +61,28 @@ fn left_too_soon(own: [Made], contact: Made) -> Made? {
   if contact.minute - own[arrival].minute < 10 { own[arrival] } else { none }
 }
 
-// The entry's contacts in order. A struck one has the minute from which it could have changed band.
-pub fn entered(all: [Logged]) -> List<(Made, Int?)> {
-  var kept = List<Made>(), lines = List<(Made, Int?)>()
+// The contest's first and last minutes past noon, if they're given.
+pub data Period { start: Minute? = none, end: Minute? = none }
+pub type Minute = Int where -6 <= it <= 36
+
+// A struck contact has the minute from which it could have changed band.
+pub type Fate = claimed | struck(Int) | outside
+
+// The entry's contacts in order.
+pub fn entered(all: [Logged], period: Period) -> List<(Made, Fate)> {
+  var kept = List<Made>(), lines = List<(Made, Fate)>()
   for contact in in_order(all) {
-    arrival = left_too_soon(kept.filter(other => other.log_name == contact.log_name), contact)
-    if arrival is none { kept.push(contact) }
-    lines.push((contact, arrival.map(made => made.minute + 10)))
+    own = kept.filter(other => other.log_name == contact.log_name)
+    if period.start is some(start) and contact.minute < start {
+      lines.push((contact, :outside))
+    } else if period.end is some(end) and contact.minute > end {
+      lines.push((contact, :outside))
+    } else if left_too_soon(own, contact) is some(arrival) {
+      lines.push((contact, :struck(arrival.minute + 10)))
+    } else {
+      kept.push(contact)
+      lines.push((contact, :claimed))
+    }
   }
 
   lines

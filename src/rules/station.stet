@@ -5,6 +5,7 @@ import ../logs/entry { Entry }
 import ./band_changes
 import ./contact { Contact, Flag, Ruling }
 import ./duplicates
+import ./hours { Hours }
 import ./strikes
 
 // Turns a position's entries into contacts. `fast_by` is negative for a clock that runs slow.
@@ -158,7 +159,7 @@ pub fn check(contacts: [Contact]) -> List<Flag> uses nothing {
 }
 
 // Returns a ruling on each contact, in the order that the rules take them.
-pub fn rulings(contacts: [Contact]) -> List<Ruling> uses nothing {
+pub fn rulings(contacts: [Contact], hours: Hours) -> List<Ruling> uses nothing {
   claim result.map(ruling => ruling.contact) == timeline_of(contacts)
   claim is_permutation(result.map(ruling => ruling.contact), contacts)
   claim every i in 0..result.size { strikes.follows_rule(result, i) }
@@ -167,5 +168,5 @@ pub fn rulings(contacts: [Contact]) -> List<Ruling> uses nothing {
     if result[i].is_struck() { strikes.is_early_if_put_back(result, i) }
   }
 
-  strikes.decide(timeline_of(contacts))
+  strikes.decide(timeline_of(contacts), hours)
 }

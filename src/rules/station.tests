@@ -1,5 +1,5 @@
 import ../logs/band { Band }
-import ./model { Logged, Made, Problem, Seat }
+import ./model { Fate, Logged, Made, Period, Problem, Seat }
 
 fn entry(after: Duration, call: Str, band: Band = :m20) -> Entry {
   Entry.new(Moment.epoch() + after, call, band, "CW")
@@ -81,9 +81,10 @@ test "flags the same contacts as a plain model, with the same causes" (all: List
 }
 
 // Each struck contact's callsign, and when its position could change band.
-fn struck(contacts: [Contact]) -> List<Text> {
-  rulings(contacts).filter_map(ruling => {
-    "{ruling.contact.entry.call} {(try ruling.held_until) - Moment.epoch()}"
+fn struck(contacts: [Contact], hours: Hours = Hours {}) -> List<Text> {
+  rulings(contacts, hours).filter_map(ruling => {
+    :struck(held_until) = ruling.verdict else return none
+    "{ruling.contact.entry.call} {held_until - Moment.epoch()}"
   })
 }
 
@@ -105,23 +106,52 @@ test "a flagged contact may be kept, and an unflagged one struck" {
 test "a duplicate is kept or struck like any contact" {
   run = contacts_of("run", 0s, [entry(0m, "A"), entry(0m, "B", :m40), entry(0m, "B", :m40)])
   mult = contacts_of("mult", 0s, [entry(1m, "B", :m40)])
-  expect struck(run + mult) == ["B 600s", "B 600s"] and rulings(run + mult).size == 4
-  expect rulings([]).is_empty()
+  expect struck(run + mult) == ["B 600s", "B 600s"] and rulings(run + mult, Hours {}).size == 4
+  expect rulings([], Hours {}).is_empty()
 }
 
-test "strikes the same contacts as a plain model" (all: List<Logged>) {
-  found = rulings(contacts_in(all)).map(ruling => {
-    (as_made(ruling.contact), ruling.held_until.map(at => (at - Moment.epoch()) / 1m))
+fn hours_of(period: Period) -> Hours {
+  Hours {
+    first_minute: period.start.map(minute => Moment.epoch() + 1m * minute),
+    last_minute: period.end.map(minute => Moment.epoch() + 1m * minute),
+  }
+}
+
+test "a warm-up on another band costs no contact" {
+  run = contacts_of("run", 0s, [entry(18m, "A", :m40), entry(20m, "B")])
+  expect struck(run) == ["B 1680s"]
+  expect struck(run, hours_of(Period { start: 20 })).is_empty()
+}
+
+test "a warm-up on the same band doesn't count toward the ten minutes" {
+  run = contacts_of("run", 0s, [entry(0m, "A"), entry(20m, "B"), entry(25m, "C", :m40)])
+  expect struck(run).is_empty()
+  expect struck(run, hours_of(Period { start: 20 })) == ["C 1800s"]
+}
+
+test "strikes the same contacts as a plain model" (all: List<Logged>, drawn: Period) {
+  period = each(Period {}, drawn)
+  found = rulings(contacts_in(all), hours_of(period)).map(ruling => {
+    fate: Fate = match ruling.verdict {
+      :kept => :claimed
+      :struck(held_until) => :struck((held_until - Moment.epoch()) / 1m)
+      :outside => :outside
+    }
+
+    (as_made(ruling.contact), fate)
   })
 
-  expect found == model.entered(all)
+  expect found == model.entered(all, period)
 }
 
-test "no kept contact is flagged, and a struck one is if it's put back" (all: List<Logged>) {
+test "no kept contact is flagged, and a struck one is if it's put back" (
+  all: List<Logged>,
+  drawn: Period,
+) {
   set_time_limit(120s)
-  ruled = rulings(contacts_in(all))
+  ruled = rulings(contacts_in(all), hours_of(each(Period {}, drawn)))
   for back in ruled {
-    left = ruled.filter(ruling => not ruling.is_struck() or ruling == back)
+    left = ruled.filter(ruling => ruling.is_kept() or (ruling.is_struck() and ruling == back))
     early = check(left.map(ruling => ruling.contact)).filter(flag => flag.rule == :band_change)
     expect early.first()?.contact == if back.is_struck() { back.contact } else { none }
   }

@@ -1,12 +1,13 @@
 // Which contacts to strike from the Cabrillo entry, so that no early band change is left.
 import ./band_changes { changes_too_soon, last_change, minimum_stay }
-import ./contact { Contact, Ruling }
+import ./contact { Contact, Ruling, Verdict }
+import ./hours { Hours }
 
-// A position's contacts, with the struck ones deleted.
+// A position's contacts, with those that are struck or outside the contest deleted.
 internal spec fn kept(rulings: [Ruling], position: Str) -> [Contact] {
   last = rulings.last() else return []
   earlier = kept(rulings[..rulings.size - 1], position)
-  if last.contact.position == position and not last.is_struck() {
+  if last.contact.position == position and last.is_kept() {
     earlier + [last.contact]
   } else {
     earlier
@@ -17,7 +18,7 @@ internal spec fn kept(rulings: [Ruling], position: Str) -> [Contact] {
 // the time from which it wouldn't be.
 spec fn is_ruled_after(before: [Contact], ruling: Ruling) -> Bool {
   ruling.is_struck() == changes_too_soon(before + [ruling.contact], before.size)
-    and if ruling.held_until is some(time) {
+    and if ruling.verdict is :struck(time) {
       before.size > 0 and time == before[last_change(before, before.size)].at + 10m
     } else {
       true
@@ -26,7 +27,8 @@ spec fn is_ruled_after(before: [Contact], ruling: Ruling) -> Bool {
 
 internal spec fn follows_rule(rulings: [Ruling], i: Int) -> Bool {
   0 <= i < rulings.size
-    and is_ruled_after(kept(rulings[..i], rulings[i].contact.position), rulings[i])
+    and (rulings[i].is_outside()
+      or is_ruled_after(kept(rulings[..i], rulings[i].contact.position), rulings[i]))
 }
 
 internal spec fn has_no_early_change(contacts: [Contact]) -> Bool {
@@ -79,7 +81,7 @@ proof fn leaves_none_early(rulings: [Ruling], position: Str) {
 }
 
 // Takes all of the station's contacts, in the order they were made.
-internal fn decide(timeline: [Contact]) -> List<Ruling> {
+internal fn decide(timeline: [Contact], hours: Hours) -> List<Ruling> {
   claim result.map(ruling => ruling.contact) == timeline
   claim every i in 0..result.size { follows_rule(result, i) }
 
@@ -110,16 +112,18 @@ internal fn decide(timeline: [Contact]) -> List<Ruling> {
     spec before = kept(rulings, contact.position)
     proof ignores_later(before, [contact], before.size)
 
-    var held_until: Moment? = none
+    var verdict = Verdict.kept
     match arrivals.get(contact.position) {
+      // The entry doesn't claim it, so it can't start a position's ten minutes.
+      _ if hours.excludes(contact.at) => verdict = :outside
       some(arrival) if arrival.entry.band == contact.entry.band => {}
       some(arrival) if contact.at - arrival.at < minimum_stay => {
-        held_until = arrival.at + minimum_stay
+        verdict = :struck(arrival.at + minimum_stay)
       }
       else => arrivals[contact.position] = contact
     }
 
-    rulings.push(Ruling { contact, held_until })
+    rulings.push(Ruling { contact, verdict })
     prove every i in 0..done { follows_rule(rulings, i) } by {
       prove follows_rule(earlier, i)
       prove rulings[..i] == earlier[..i]
