@@ -1,5 +1,6 @@
 // bandwatch FOLDER LOG... [--fast LOG=DURATION] [--slow LOG=DURATION] [--once]
-//   [--cabrillo FILE --call CALL [--header LINE] [--sent FIELDS] [--received FIELDS]]
+//   [--cabrillo FILE --call CALL [--header LINE] [--sent FIELDS] [--received FIELDS]
+//     [--start TIME] [--end TIME]]
 import cli
 import file_details
 import file_watch

@@ -3,6 +3,7 @@ import cli
 import time
 import unicode
 import ./output/cabrillo { Form }
+import ./rules/hours { Hours }
 import ./watch/position_log { Position }
 
 // Watches a station's ADIF logs, and flags the contacts that break the ten-minute band-change rule
@@ -20,6 +21,8 @@ pub data Options {
   header: List<Header>,  // a line for the entry, as in "CONTEST: CQ-WW-CW"
   sent: FieldNames?,  // the ADIF fields that were sent (default: RST_SENT,STX_STRING)
   received: FieldNames?,  // the ADIF fields that were received (default: RST_RCVD,SRX_STRING)
+  start: Minute?,  // the contest's first minute in UTC, for the entry, as in 2027-01-09T12:00
+  end: Minute?,  // the contest's last minute in UTC, for the entry, as in 2027-01-10T11:59
 }
   where fast.all(is_pair), "--fast takes NAME=VALUE",
     slow.all(is_pair), "--slow takes NAME=VALUE",
@@ -30,6 +33,8 @@ pub data Options {
     "a LOG can have only one --fast or --slow",
     cabrillo is none or once, "--cabrillo needs --once",
     cabrillo is none or call is not none, "--cabrillo needs --call",
+    cabrillo is not none or (start is none and end is none), "--start and --end need --cabrillo",
+    are_in_order(start, end), "--end can't be before --start",
     cabrillo is not none
       or (call is none and header.is_empty() and sent is none and received is none),
     "--call, --header, --sent and --received need --cabrillo"
@@ -44,6 +49,8 @@ pub Options is cli.Cli {
   header as "--header LINE"
   sent as "--sent FIELDS"
   received as "--received FIELDS"
+  start as "--start TIME"
+  end as "--end TIME"
 }
 
 pub type LogNames = List<Text>
@@ -109,6 +116,23 @@ fn names_in(list: Str) -> List<Text> {
   list.split(',').map(name => unicode.trim(name).upper_ascii())
 }
 
+pub type Minute = Text
+  where parse_minute(it) is not none,
+    "has to be a date and time that exist, in the form 2027-01-09T12:00"
+
+fn parse_minute(text: Str) -> Moment? {
+  (date, some(time_of_day)) = text.cut('T') else return none
+  if time_of_day.size != "12:00".size { return none }
+  (try time.Date.parse(date)).at(try time.TimeOfDay.parse(time_of_day))
+}
+
+fn start_of(minute: Minute) -> Moment { parse_minute(minute) else panic("a Minute is valid") }
+
+fn are_in_order(start: Minute?, end: Minute?) -> Bool {
+  (some(first), some(last)) = (start, end) else return true
+  start_of(first) <= start_of(last)
+}
+
 // Returns none if no entry was asked for.
 pub fn Options.form(self) -> Form? {
   Form {
@@ -116,5 +140,9 @@ pub fn Options.form(self) -> Form? {
     headers: @header.map(line => copy line),
     sent: names_in(@sent else "RST_SENT,STX_STRING"),
     received: names_in(@received else "RST_RCVD,SRX_STRING"),
+    hours: Hours {
+      first_minute: @start.map(minute => start_of(minute)),
+      last_minute: @end.map(minute => start_of(minute)),
+    },
   }
 }
