@@ -8,10 +8,9 @@ import io
 import sockets
 import system
 import ./options { Options }
-import ./output/cabrillo { Form, NoEntry }
+import ./output/cabrillo { Draft, Form, NoEntry }
 import ./output/report
 import ./rules/board { Board }
-import ./rules/contact { Ruling }
 import ./session { Outputs }
 import ./watch/log_folder { LogFolder, log_path }
 import ./watch/overlap { is_dangling_link, is_named_like_log, may_create_target, would_overwrite }
@@ -177,11 +176,13 @@ fn check_once(options: Options, outputs: Outputs) -> u8 {
 
   // The entry comes first, so that the report can say what became of it.
   if form is some(asked) {
-    text.add(report.struck_section(write_entry(options, outputs, folder, asked)) catch e {
-      for reason in e.reasons { _ = report_failure(system.unquoted_line(reason)) }
-      exit_code = report_failure("no entry was written")
-      report.no_entry_section(e.reasons)
-    })
+    text.add(
+      report.entry_sections(write_entry(options, outputs, folder, asked), asked.hours) catch e {
+        for reason in e.reasons { _ = report_failure(system.unquoted_line(reason)) }
+        exit_code = report_failure("no entry was written")
+        report.no_entry_section(e.reasons)
+      }
+    )
   }
 
   folder.protect_from(outputs.report)
@@ -189,8 +190,7 @@ fn check_once(options: Options, outputs: Outputs) -> u8 {
   exit_code
 }
 
-// Returns the contacts that were struck.
-fn write_entry(options: Options, outputs: Outputs, folder: LogFolder, form: Form) -> List<Ruling> {
+fn write_entry(options: Options, outputs: Outputs, folder: LogFolder, form: Form) -> Draft {
   // Nothing is written but a whole entry.
   claim before io.save(_, data, _) {
     any cabrillo.compose(_, _) returned whole { data == whole.text().bytes }
@@ -225,7 +225,7 @@ fn write_entry(options: Options, outputs: Outputs, folder: LogFolder, form: Form
     fail NoEntry { reasons: ["can't write the entry: {e}"] }
   }
 
-  draft.struck
+  draft
 }
 
 fn run(options: Options) -> u8 {

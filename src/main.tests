@@ -1273,6 +1273,16 @@ test "only the contacts from the first minute to the last are claimed" with scen
       "QSO: 14025 CW 2027-01-10 1159 W1AW 599 5 K3C 599 4 0",
       "X-QSO: 14025 CW 2027-01-10 1200 W1AW 599 5 K4D 599 4 0",
     ])
+    expect report_body().ends_with("""
+
+      Struck from the entry: 0
+
+      Outside the contest: 2
+      Corrected time       Logged as  Position  Call  Band
+      2027-01-09 11:59:59  11:59:59   run.adi   K1A   20m
+      2027-01-10 12:00:00  12:00:00   run.adi   K4D   20m
+
+      """)
   })
 }
 
@@ -1296,7 +1306,16 @@ test "the contest's hours go by corrected time, and change no flag" with scenari
       "QSO: 14025 CW 2027-01-09 1259 W1AW 599 5 DL1A 599 4 1",
       "X-QSO: 14025 CW 2027-01-09 1300 W1AW 599 5 JA1Z 599 4 0",
     ])
-    expect report_body().starts_with(flags)
+    expect report_body() == flags + """
+
+      Struck from the entry: 0
+
+      Outside the contest: 2
+      Corrected time       Logged as  Position  Call   Band
+      2027-01-09 11:59:30  12:01:00   mult.adi  K1ABC  20m
+      2027-01-09 13:00:30  12:58:30   run.adi   JA1Z   20m
+
+      """
   })
 }
 
@@ -1317,7 +1336,17 @@ test "an early band change after the end is flagged, and isn't struck" with scen
       "QSO: 7025 CW 2027-01-09 1255 W1AW 599 5 K4D 599 4 0",
       "X-QSO: 21025 CW 2027-01-09 1300 W1AW 599 5 K5E 599 4 0",
     ])
-    expect report_body().starts_with("{flags}\nStruck from the entry: 1\n")
+    expect report_body() == flags + """
+
+      Struck from the entry: 1
+      Corrected time       Logged as  Position  Call  Band  Could change band from
+      2027-01-09 12:02:00  12:02:00   run.adi   K2B   40m   2027-01-09 12:10:00
+
+      Outside the contest: 1
+      Corrected time       Logged as  Position  Call  Band
+      2027-01-09 13:00:00  13:00:00   run.adi   K5E   15m
+
+      """
   })
 }
 
@@ -1328,6 +1357,7 @@ test "a contest can last one minute" with scenarios {
       "QSO: 14025 CW 2027-01-09 1200 W1AW 599 5 K1A 599 4 0",
       "QSO: 14025 CW 2027-01-09 1200 W1AW 599 5 K2B 599 4 0",
     ])
+    expect report_body().ends_with("\n\nStruck from the entry: 0\n\nOutside the contest: 0\n")
   })
 }
 
@@ -1339,6 +1369,14 @@ test "a contact outside the contest that can't be written stops the entry" with 
       "run.adi, 2027-01-09 11:59:59, K1A: SRX_STRING is missing",
     ])
     expect not report_body().contains("Outside the contest")
+  })
+}
+
+test "nothing is listed as outside the contest if the entry can't be saved" with scenarios {
+  with_old_entry(() => {
+    expect_no_entry("logs run.adi {to_entry} nowhere/entry --start 2027-01-09T12:10", [
+      "can't write the entry: \"nowhere/entry\": no such file or folder",
+    ])
   })
 }
 

@@ -21,7 +21,7 @@ pub fn Form.extra_fields(self) -> List<Text> { @sent + @received + ["FREQ"] }
 
 pub const own_tags: List<Text> = ["START-OF-LOG", "CALLSIGN", "QSO", "X-QSO", "END-OF-LOG"]
 
-pub data Draft { lines: List<Text>, struck: List<Ruling> }
+pub data Draft { lines: List<Text>, struck: List<Ruling>, outside: List<Ruling> }
 
 pub fn Draft.text(self) -> Text { "{@lines.join("\n")}\n" }
 
@@ -74,7 +74,11 @@ pub fn compose(folder: LogFolder, form: Form) -> Draft uses nothing {
 
   if not reasons.is_empty() { fail NoEntry { reasons } }
   lines.push("END-OF-LOG:")
-  Draft { lines, struck: rulings.filter(ruling => ruling.is_struck()) }
+  Draft {
+    lines,
+    struck: rulings.filter(ruling => ruling.is_struck()),
+    outside: rulings.filter(ruling => ruling.is_outside()),
+  }
 }
 
 // Whether a line is made from that contact's own record, and its log's place.

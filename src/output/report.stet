@@ -2,8 +2,10 @@
 import printf
 import unicode
 import ../rules/board { Board }
-import ../rules/contact { Ruling }
+import ../rules/contact { Contact, Ruling }
+import ../rules/hours { Hours }
 import ../watch/log_folder { LogFolder }
+import ./cabrillo { Draft }
 import ./wording
 
 pub table Stage | title: Str {
@@ -64,30 +66,47 @@ fn flags_table(board: Board) -> Text {
 
 // When an entry was asked for, the report ends with one of these two.
 
-pub fn struck_section(struck: [Ruling]) -> Text {
-  heading = "\nStruck from the entry: {struck.size}\n"
-  if struck.is_empty() { return heading }
-
-  var rows: List<List<Text>> = [
-    ["Corrected time", "Logged as", "Position", "Call", "Band", "Could change band from"],
-  ]
-  for Ruling { contact, verdict } in struck {
-    :struck(held_until) = verdict else panic("the contact is struck")
-    rows.push([
-      wording.date_and_time(contact.at),
-      wording.time_of_day(contact.entry.logged_at),
-      contact.position,
-      wording.call(contact),
-      contact.entry.band.label,
-      wording.date_and_time(held_until),
-    ])
-  }
-
-  heading + unicode.format_table(rows, [])
+pub fn entry_sections(draft: Draft, hours: Hours) -> Text {
+  struck = struck_section(draft.struck)
+  if hours.is_limited() { struck + outside_section(draft.outside) } else { struck }
 }
 
 pub fn no_entry_section(reasons: [Text]) -> Text {
   var text = "\nNo entry was written\n"
   for reason in reasons { text.add("{printf.replace_control_chars(reason)}\n") }
   text
+}
+
+fn struck_section(struck: [Ruling]) -> Text {
+  heading = "\nStruck from the entry: {struck.size}\n"
+  if struck.is_empty() { return heading }
+
+  var rows: List<List<Text>> = [contact_columns + ["Could change band from"]]
+  for Ruling { contact, verdict } in struck {
+    :struck(held_until) = verdict else panic("the contact is struck")
+    rows.push(contact_cells(contact) + [wording.date_and_time(held_until)])
+  }
+
+  heading + unicode.format_table(rows, [])
+}
+
+fn outside_section(outside: [Ruling]) -> Text {
+  heading = "\nOutside the contest: {outside.size}\n"
+  if outside.is_empty() { return heading }
+
+  var rows: List<List<Text>> = [contact_columns]
+  for ruling in outside { rows.push(contact_cells(ruling.contact)) }
+  heading + unicode.format_table(rows, [])
+}
+
+const contact_columns: List<Text> = ["Corrected time", "Logged as", "Position", "Call", "Band"]
+
+fn contact_cells(contact: Contact) -> List<Text> {
+  [
+    wording.date_and_time(contact.at),
+    wording.time_of_day(contact.entry.logged_at),
+    contact.position,
+    wording.call(contact),
+    contact.entry.band.label,
+  ]
 }
