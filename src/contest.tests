@@ -134,10 +134,17 @@ pub fn Contest.numbered_adif(self, seat: Seat) -> Text {
   text
 }
 
-// The entry's lines for `--sent STX --received TIME_ON,BAND`, and the report's struck rows.
-pub fn Contest.entry(self) -> (List<Text>, List<Text>) {
-  var lines = List<Text>(), rows = List<Text>()
-  for (contact, fate) in model.entered(@logs.flat_map(log => log), Period {}) {
+pub fn options_for(period: Period) -> Text {
+  start = period.start.map(minute => " --start 2027-01-09T{time_of_day(minute).first_bytes(5)}")
+  end = period.end.map(minute => " --end 2027-01-09T{time_of_day(minute).first_bytes(5)}")
+  (start else "") + (end else "")
+}
+
+// The entry's lines for `--sent STX --received TIME_ON,BAND`, and the report's rows for the
+// contacts that are struck and for those outside the contest.
+pub fn Contest.entry(self, period: Period) -> (List<Text>, List<Text>, List<Text>) {
+  var lines = List<Text>(), struck = List<Text>(), outside = List<Text>()
+  for (contact, fate) in model.entered(@logs.flat_map(log => log), period) {
     seat = seat_of(contact)
     logged_as = time_of_day(contact.minute + seat.fast_minutes)
     line = [
@@ -151,15 +158,16 @@ pub fn Contest.entry(self) -> (List<Text>, List<Text>) {
     ].join(" ")
     lines.push(line)
 
-    if fate is :struck(minute) {
-      rows.push(
-        "{date_and_time(contact.minute)} {logged_as} {contact.log_name} {call_of(contact)}"
-          + " {contact.band} {date_and_time(minute)}"
-      )
+    row = "{date_and_time(contact.minute)} {logged_as} {contact.log_name} {call_of(contact)}"
+      + " {contact.band}"
+    match fate {
+      :claimed => {}
+      :struck(minute) => struck.push("{row} {date_and_time(minute)}")
+      :outside => outside.push(row)
     }
   }
 
-  (lines, rows)
+  (lines, struck, outside)
 }
 
 fn seat_of(contact: Made) -> Seat {

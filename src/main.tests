@@ -9,9 +9,9 @@ import server/scenarios {
   CommandResult, HostProcess, becomes_true, consistently, main_host, read_file, run_command,
   set_disk_fault, start_command, wait, write_file,
 }
-import ./contest { Change, Contest, Told }
+import ./contest { Change, Contest, Told, options_for }
 import ./logs/samples { adif_log, adif_records, contest_record }
-import ./rules/model { Logged, Seat }
+import ./rules/model { Logged, Period, Seat }
 
 // run.adi leaves 20m too soon, and mult.adi repeats K1ABC.
 const run_log = adif_log(["1200 K1ABC 20m", "1205 G4XY 40m"])
@@ -1441,8 +1441,24 @@ type Weekend = List<Logged> where 4 <= it.size <= 30
 
 test "the entry and the struck rows are a plain model's" (all: Weekend) with scenarios {
   set_time_limit(120s)
+  expect_entry_of_model(all, Period {})
+}
+
+test "with any hours, the entry and the report are a plain model's" (all: Weekend, drawn: Period)
+    with scenarios {
+  set_time_limit(120s)
+
+  // An end before the start is refused, so such a pair is given the other way round.
+  is_backward = drawn is Period { start: some(start), end: some(end) } and end < start
+  expect_entry_of_model(
+    all,
+    if is_backward { Period { start: drawn.end, end: drawn.start } } else { drawn },
+  )
+}
+
+fn expect_entry_of_model(all: [Logged], period: Period) {
   contest = Contest.new(all)
-  (lines, rows) = contest.entry()
+  (lines, struck, outside) = contest.entry(period)
   scenarios.run(main, autostart: false, () => {
     for seat in Seat.all {
       write_file("logs/{seat.log_name}", contest.numbered_adif(seat))
@@ -1452,16 +1468,24 @@ test "the entry and the struck rows are a plain model's" (all: Weekend) with sce
     expect run_command("{check} --once") == CommandResult {}
     flags = report_body()
 
-    expect run_command("{check} {to_entry} entry.log --sent STX --received TIME_ON,BAND")
+    hours = options_for(period)
+    expect run_command("{check} {to_entry} entry.log --sent STX --received TIME_ON,BAND{hours}")
       == CommandResult {}
     expect read_file("entry.log")
       == "START-OF-LOG: 3.0\nCALLSIGN: W1AW\n{lines.join("\n")}\nEND-OF-LOG:\n"
     expect Seat.all.all(seat => read_file("logs/{seat.log_name}") == contest.numbered_adif(seat))
 
     report = report_body()
-    table = report.strip_prefix("{flags}\nStruck from the entry: {rows.size}\n")
+    tables = report.strip_prefix("{flags}\nStruck from the entry: {struck.size}\n")
       else panic("the flags have changed, or the count is wrong")
-    expect table.lines().last_items(rows.size).map(row => row.words().list().join(" ")) == rows
-    expect table.lines().size == if rows.is_empty() { 0 } else { rows.size + 1 }
+    (struck_table, outside_table) = tables.cut_text("\nOutside the contest: {outside.size}\n")
+    expect_rows(struck_table, struck)
+    expect (outside_table is none) == hours.is_empty()
+    if outside_table is some(table) { expect_rows(table, outside) }
   })
+}
+
+fn expect_rows(table: Str, rows: [Text]) {
+  expect table.lines().last_items(rows.size).map(row => row.words().list().join(" ")) == rows
+  expect table.lines().size == if rows.is_empty() { 0 } else { rows.size + 1 }
 }

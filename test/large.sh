@@ -34,6 +34,13 @@ test "$(grep -c 'QSO: ' entry.log)" = 120000
 test "$(grep -c '^X-QSO: ' entry.log)" = 45000
 grep -qx 'Struck from the entry: 45000' once.txt
 
+# Ten hours take in 9,000 contacts of each position, and the same count strikes 3,440 of those.
+"$PROGRAM" $entry --sent RST_SENT,OPERATOR --received RST_RCVD --start 2027-01-09T06:03 --end 2027-01-09T16:02
+test "$(grep -c 'QSO: ' entry.log)" = 120000
+test "$(grep -c '^QSO: ' entry.log)" = 33360
+grep -qx 'Struck from the entry: 20640' once.txt
+test "$(tail -n 66002 once.txt | head -n 1)" = 'Outside the contest: 66000'
+
 # Each contact lacks both of the default strings.
 if "$PROGRAM" $entry 2> errors.txt; then exit 1; fi
 test "$(grep -c '_STRING is missing$' errors.txt)" = 240000
