@@ -167,6 +167,11 @@ fn why_misnamed(option: LogLine, output: Path, folder: Path, logs: [Text]) -> Lo
 fn check_once(options: Options, outputs: Outputs) -> u8 {
   claim if succeeds and write_entry failed { result == 1 }
 
+  // The flags are those of every contact that was read, whatever the contest's hours.
+  claim before Board.update(_, flags) {
+    any LogFolder.open(_, _, _) returned opened { flags == opened.flags() }
+  }
+
   form = options.form()
   fields = if form is some(asked) { asked.extra_fields() } else { List<Text>() }
   folder = LogFolder.open(options.folder.path(), options.positions(), fields)

@@ -49,6 +49,20 @@ pub fn compose(folder: LogFolder, form: Form) -> Draft uses nothing {
       == station.rulings(folder.contacts(), form.hours).filter(ruling => ruling.is_struck())
   }
 
+  claim if succeeds {
+    result.outside
+      == station.rulings(folder.contacts(), form.hours).filter(ruling => ruling.is_outside())
+  }
+
+  // The station never claims a contact outside the contest.
+  claim if succeeds {
+    every i, ruling in station.rulings(folder.contacts(), form.hours) {
+      if form.hours.excludes(ruling.contact.at) {
+        result.lines[2 + form.headers.size + i].starts_with("X-QSO: ")
+      }
+    }
+  }
+
   sources = sources_in(folder)
   rulings = station.rulings(folder.contacts(), form.hours)
   var reasons = folder.warnings()
@@ -61,6 +75,12 @@ pub fn compose(folder: LogFolder, form: Form) -> Draft uses nothing {
         and every i in 0..done {
           is_line_for(lines[2 + form.headers.size + i], rulings[i], folder, form)
         }
+    }
+
+    invariant if reasons.is_empty() {
+      every i in 0..done {
+        if rulings[i].is_outside() { lines[2 + form.headers.size + i].starts_with("X-QSO: ") }
+      }
     }
 
     Source { place, index } = sources[ruling.contact]
@@ -111,6 +131,14 @@ fn sources_in(folder: LogFolder) -> Map<Contact, Source> {
 }
 
 fn contact_line(ruling: Ruling, extras: Extras, place: Int, form: Form) -> Text {
+  claim if succeeds {
+    if ruling.verdict is :kept {
+      result.starts_with("QSO: ")
+    } else {
+      result.starts_with("X-QSO: ")
+    }
+  }
+
   Contact { at, entry, .. } = ruling.contact
   var faults = List<Text>()
   if entry.call.chars.any(char => char.is_space()) {

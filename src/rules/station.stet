@@ -162,6 +162,7 @@ pub fn check(contacts: [Contact]) -> List<Flag> uses nothing {
 pub fn rulings(contacts: [Contact], hours: Hours) -> List<Ruling> uses nothing {
   claim result.map(ruling => ruling.contact) == timeline_of(contacts)
   claim is_permutation(result.map(ruling => ruling.contact), contacts)
+  claim every ruling in result { ruling.is_outside() == hours.excludes(ruling.contact.at) }
   claim every i in 0..result.size { strikes.follows_rule(result, i) }
   claim every position: Text { strikes.has_no_early_change(strikes.kept(result, position)) }
   claim every i in 0..result.size {

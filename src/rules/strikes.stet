@@ -83,6 +83,7 @@ proof fn leaves_none_early(rulings: [Ruling], position: Str) {
 // Takes all of the station's contacts, in the order they were made.
 internal fn decide(timeline: [Contact], hours: Hours) -> List<Ruling> {
   claim result.map(ruling => ruling.contact) == timeline
+  claim every ruling in result { ruling.is_outside() == hours.excludes(ruling.contact.at) }
   claim every i in 0..result.size { follows_rule(result, i) }
 
   // The station can't be penalized for what's kept, and gives up no contact for nothing.
@@ -105,6 +106,7 @@ internal fn decide(timeline: [Contact], hours: Hours) -> List<Ruling> {
   var arrivals = Map<Text, Contact>(), rulings = List<Ruling>()
   for done, contact in timeline {
     invariant rulings.map(ruling => ruling.contact) == timeline[..done]
+    invariant every ruling in rulings { ruling.is_outside() == hours.excludes(ruling.contact.at) }
     invariant every i in 0..rulings.size { follows_rule(rulings, i) }
     invariant every position: Text { is_arrival(arrivals.get(position), kept(rulings, position)) }
 
