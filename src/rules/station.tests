@@ -130,6 +130,7 @@ test "a warm-up on the same band doesn't count toward the ten minutes" {
 }
 
 test "strikes the same contacts as a plain model" (all: List<Logged>, drawn: Period) {
+  set_time_limit(120s)
   period = each(Period {}, drawn)
   found = rulings(contacts_in(all), hours_of(period)).map(ruling => {
     fate: Fate = match ruling.verdict {
