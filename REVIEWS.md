@@ -38,3 +38,44 @@ The rest have been settled as built, and are here because most of them now reach
 8. **A length that's short by whole words shortens an exchange.** `<SRX_STRING:2>1A EMA` is entered as `1A`.
 9. **A log that's written newest first can have a sound contact struck.** With 20m at 1200, then 20m and 40m both at 1210, the second 20m contact is `X-QSO:`.
 10. **A log that wasn't named can be written over,** if it doesn't end in .adi or .adif, or `--report` is a link to it.
+
+## 2027-01-07, a second review, of cb37412
+The code is the same as for the review above, whose bug and gaps still stand. This one looked elsewhere, mostly at the live watch, and found one more small bug.
+
+### What was tried
+All of it was with the built program, on real files.
+- 300 watches in which four positions saved at the same time, in place, by renaming, by removing and through a link, with pauses halfway. The watcher's log and the final report matched a separately written model. No flag was raised twice, or withdrawn by a save that changed nothing.
+- Floods of writes, temporary files and subfolders beside the logs. New contacts were still flagged in 0.2 s.
+- While watching: the folder's parent moved or relinked, the outputs' folder removed or moved, two logs swapped, the folder replaced 25 times, and the watcher frozen for 12 s.
+- Ctrl-C during startup, two watchers at once, two entries written at once with one run killed, and a limit on file size that stops a write halfway.
+- Watching 120,000 contacts, in 2 logs and in 100. A new contact was flagged in about 0.7 s, with about 300 MB in use. 100,000 reasons for no entry all reached the report and standard error.
+- 60,000 spellings of FREQ, compared with exact arithmetic. Headers and trailers that look like tags, a log inside a comment, and other formats inside a log.
+- Options in other orders, odd names and spellings for FOLDER and the outputs, and another time zone.
+
+Not tried: a real network share, or files that the user may not read.
+
+### Bug
+**1. If a second program touches a log during a save, stopping doesn't wait for the save, and the final report lacks contacts with no warning.** In bash, with an empty folder s:
+
+    A='<CALL:3>K1A<QSO_DATE:8>20270109<TIME_ON:4>1200<BAND:3>20m<MODE:2>CW<EOR>'
+    B='<CALL:3>K2B<QSO_DATE:8>20270109<TIME_ON:4>1205<BAND:3>40m<MODE:2>CW<EOR>'
+    echo "$A$B" > s/run.adi
+    bandwatch s run.adi & sleep 1
+    { echo "$A"; touch s/run.adi; sleep 1; kill $!; sleep 3; echo "$B"; } > s/run.adi
+
+- **The right answer** is 2 contacts and 1 early band change, as it is without the `touch`. The save only writes the same contacts again, takes 4 s, and has the log open throughout. NOTES.md says that stopping "waits up to 15 s for saves under way", and gives 10 s to a log that isn't known to be closed.
+- **The program** withdraws the flag, and exits with 0 before the save ends. The final report has 1 contact, 0 early band changes and no warning. Opening the log for writing and closing it, with nothing written, does the same as `touch`. Without the `kill`, the flag is withdrawn and then restored.
+
+It should be rare, since the save also has to pause between two records for over 2 s. Running `--once` afterwards gives the right report.
+
+### For the owner to decide
+Each of these was seen, and could hurt a user. The numbers go on from the list above.
+
+11. **Contacts in the middle of a log can be lost with no warning.** NOTES.md says that sound ADIF is believed, but its examples don't show how much that covers. A record that's added in UTF-16, as XML or as a Cabrillo line is taken for a comment. So is damage that isn't zeros: with 512 bytes of 0xFF at each of 1,882 places in a log of 20 contacts, 1,064 gave an entry and exit code 0. The first of those had 16 contacts.
+12. **A run of edits holds up a position's new contacts for as long as it lasts.** Each edit of another contact starts the wait again. In a log that's kept open, with a callsign corrected every 8 s, a new duplicate wasn't flagged for 66 s, and there was no warning.
+13. **A new flag can be missing from a full screen.** "Newest" goes by the contact's time, and not by when the flag was raised. With 30 flags from 13:00 on, an early band change that was then added at 12:41 changed only the counts. A log that arrives late, or a corrected contact, would meet this.
+14. **Two runs share the default outputs, with no warning.** If the entry is written while the watcher is still running, stopping the watcher replaces that report, and the list of struck contacts is gone. Two watchers each log their own "flag 1" in one file.
+15. **A flag's number can differ in the report of `--once`,** which adds nothing to the watcher's log, even with `--log`. So after the check that README.md suggests, flag 1 in the report may be flag 2 in the log.
+16. **A mode that's logged as `PH`, `RY` or `CW-R` is entered as `DG`,** with no warning. That's as the ticket asked, and they aren't ADIF's modes, but the first two are Cabrillo's own.
+17. **An invisible character in a callsign goes into the entry.** `K1A` with U+200B after it, as pasting can leave, has no warning, and isn't a duplicate of `K1A`.
+18. **A LOG that links to `../s/real.dat`, in folder s, is refused with exit code 1,** though the file is inside the folder. The message tells the captain to edit package.stet. An absolute link to the same file works.
