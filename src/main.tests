@@ -10,7 +10,7 @@ import server/scenarios {
   set_disk_fault, start_command, wait, write_file,
 }
 import ./contest { Change, Contest, Told, options_for }
-import ./logs/samples { adif_log, adif_records, contest_record }
+import ./logs/samples { adif_log, adif_records, contest_record, in_utf16 }
 import ./rules/model { Logged, Period, Seat }
 
 // run.adi leaves 20m too soon, and mult.adi repeats K1ABC.
@@ -1088,6 +1088,44 @@ test "a log's warning stops the entry" with scenarios {
   with_old_entry(() => {
     as_logger(() => io.remove("logs/mult.adi"))
     expect_no_entry("logs run.adi mult.adi {to_entry} entry.log", ["mult.adi is missing"])
+  })
+}
+
+const second_is_unfinished = "run.adi: record 2 is unfinished, so it isn't checked"
+
+test "a record in UTF-16 stops the entry, and the next is still checked" with scenarios {
+  with_old_entry(() => {
+    added = in_utf16(contest_record("1203 K2B 20m"), :little_endian)
+    write_file("logs/run.adi", concat([
+      contest_record("1200 K1A 20m"),
+      added,
+      contest_record("1205 K3C 40m"),
+    ]))
+    expect_no_entry("logs run.adi {to_entry} -", [second_is_unfinished])
+    expect report_body().contains("run.adi   correct         2      1\n")
+    expect report_body().contains("K3C   40m   CW    left 20m after 5:00")
+    expect report_body().contains("Warning: {second_is_unfinished}")
+  })
+}
+
+test "a last record in UTF-16 of the other byte order stops the entry" with scenarios {
+  with_old_entry(() => {
+    added = in_utf16(contest_record("1203 K2B 20m").replace("<EOR>", "<eor>"), :big_endian)
+    write_file("logs/run.adi", concat([contest_record("1200 K1A 20m"), added]))
+    expect_no_entry("logs run.adi {to_entry} entry.log", [second_is_unfinished])
+    expect report_body().contains("run.adi   correct         1      0\n")
+  })
+}
+
+test "512 bytes of 0xFF in the middle of a log stop the entry" with scenarios {
+  with_old_entry(() => {
+    var log = copy restless_log.bytes
+    from = 2 * contest_record("120000 K1A 20m").size - "EOR>\n".size
+    for i in from..from + 512 { log[i] = 0xff }
+    write_file("logs/run.adi", log)
+    refusal = run_command("logs run.adi {to_entry} entry.log")
+    expect refusal.exit_code == 1 and refusal.stderr.contains(second_is_unfinished)
+    expect read_file("entry.log") == "old\n" and report_body().contains("correct         4")
   })
 }
 

@@ -20,3 +20,10 @@ pub fn contest_record(contact: Str, zone: Str = "4", more: Str = "") -> Text {
   exchanges = "<RST_SENT:3>599<STX_STRING:1>5<RST_RCVD:3>599<SRX_STRING:{zone.size}>{zone}"
   adif_records([contact]).replace("<EOR>", "{exchanges}{more}<EOR>")
 }
+
+pub type ByteOrder = little_endian | big_endian
+
+// `text` has to be ASCII.
+pub fn in_utf16(text: Str, order: ByteOrder) -> List<u8> {
+  text.bytes.flat_map(byte => concat([if order is :little_endian { [byte, 0] } else { [0, byte] }]))
+}
