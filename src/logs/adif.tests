@@ -1,3 +1,5 @@
+import ./samples { ByteOrder, in_utf16 }
+
 fn at(text: Str) -> Moment { time.parse(text) else panic("a test's time is invalid") }
 
 const first = "<CALL:5>K1ABC <QSO_DATE:8>20270109 <TIME_ON:4>1200 <BAND:3>20m <MODE:2>CW <EOR>\n"
@@ -204,14 +206,15 @@ test "a record that's cut off at any byte doesn't hide those that are added afte
   }
 }
 
-test "zeros over any stretch of a log cost only the records that they touch, with a warning" {
+test "0x00 or 0xFF over any stretch of a log costs only the records it touches, with a warning" {
   layout = each(Layout.all)
+  filler: u8 = each(0, 0xff)
   records = List.filled_by(3, n => layout.record(n))
   (log, size) = (records.join(""), records[0].size)
   logged = parse(log).entries
   for length in [4, 20, size, size * 2] {
     for from in 0..=log.size - length {
-      parsed = parse(log[..from] + "\u{0}".repeat(length) + log[from + length..])
+      parsed = parse(concat([log[..from], List.filled(length, filler), log[from + length..]]))
 
       // With every <EOR> gone, the warning is that the file isn't ADIF.
       if from < size - 1 and from + length > log.size - 6 {
@@ -225,6 +228,47 @@ test "zeros over any stretch of a log cost only the records that they touch, wit
       }
     }
   }
+}
+
+// How a program added a record. `utf16` is none for one that's sound.
+data Added { layout: Layout, utf16: ByteOrder?, has_mark: Bool, is_lowercase: Bool }
+type Additions = List<Added> where it.size <= 10
+
+fn Added.bytes(self, n: Int) -> List<u8> {
+  text = if @is_lowercase { @layout.record(n).lower_ascii() } else { @layout.record(n) }
+  order = @utf16 else return copy text.bytes
+  mark: List<u8> = if order is :little_endian { [0xff, 0xfe] } else { [0xfe, 0xff] }
+  if @has_mark { mark + in_utf16(text, order) } else { in_utf16(text, order) }
+}
+
+test "each record in UTF-16 is reported by its number, and the rest are read" (all: Additions) {
+  var log = copy "<EOH>\n".bytes, expected = Parsed { is_adif: true }
+  for n, added in all {
+    log.extend(added.bytes(n))
+    if added.utf16 is none {
+      expected.entries.extend(parse(added.layout.record(n)).entries)
+      expected.extras.push(Extras.new())
+    } else {
+      expected.bad_records.push(BadRecord { number: n + 1, fault: :unfinished })
+    }
+  }
+
+  expect parse(log) == expected
+}
+
+test "a record that turns to UTF-16 at any byte before its <EOR> is reported once" {
+  (layout, order) = (each(Layout.all), each(ByteOrder.all))
+  (damaged, later) = (layout.record(1), layout.record(2))
+  for kept in 0..=damaged.size - "<EOR>\n".size {
+    parsed = parse(concat([damaged[..kept], in_utf16(damaged[kept..], order), later]))
+    expect parsed.entries == parse(later).entries
+    expect parsed.bad_records == [BadRecord { number: 1, fault: :unfinished }]
+  }
+}
+
+test "three bytes of 0xFF, or other text in UTF-16, can be a value or a comment" {
+  text = each(List.filled(3, u8(0xff)), in_utf16("<EOH> EOR", :little_endian))
+  expect parse(concat(["<QTH:{text.size}>", text, first, text, second])) == parse(first + second)
 }
 
 test "text that only resembles damage is read as it stands" {
