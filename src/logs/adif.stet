@@ -48,25 +48,51 @@ pub fn Parsed.is_cut_short(self) -> Bool uses nothing {
 
 fn Parsed.record_count(self) -> Int { @entries.size + @bad_records.size }
 
-// A power cut can leave zeros where records were. Shorter runs are found in text such as UTF-16.
-const hole = "\u{0}\u{0}\u{0}\u{0}"
-
 pub fn parse(bytes: [u8], extra_fields: [Text] = []) -> Parsed uses nothing {
   var parsed = Parsed {}, at = 0
-  while bytes[at..].find_bytes(hole) is some(size) {
-    parsed.read(bytes[at..at + size], extra_fields)
-    if not parsed.is_cut_short() { parsed.reject(:unfinished) }
-    at = bytes.skip(at + size, "\u{0}")
+  while next_damage(bytes, at) is some(damage) {
+    is_in_record = parsed.read(bytes[at..damage.from], extra_fields)
+
+    // A hole may be more of the last record that was reported, but each <EOR> ends a new one.
+    if is_in_record or damage.ends_record or not parsed.is_cut_short() {
+      parsed.reject(:unfinished)
+    }
+
+    at = damage.to
   }
 
-  parsed.read(bytes[at..], extra_fields)
+  if parsed.read(bytes[at..], extra_fields) { parsed.reject(:unfinished) }
 
-  // A binary file has holes too, but no records to report.
+  // A binary file, or one that's all in UTF-16, looks damaged too, but has no records to report.
   if at > 0 and not parsed.is_adif { Parsed {} } else { parsed }
 }
 
-// Adds the records of a stretch that has no hole.
-fn Parsed.read(edit self, bytes: [u8], extra_fields: [Text]) {
+// A power cut can leave zeros where records were, and a failing memory card 0xFF. Shorter runs are
+// found in text such as UTF-16.
+const min_hole_size = 4
+
+// This is what the two byte orders have in common.
+const utf16_end_of_record = "<\u{0}E\u{0}O\u{0}R\u{0}>"
+
+// A hole, or the end of a record in UTF-16.
+data Damage { from: Int, to: Int, ends_record: Bool }
+
+fn next_damage(bytes: [u8], start: Int) -> Damage? {
+  for from in start..bytes.size {
+    byte = bytes[from]
+    if byte is 0 | 0xff {
+      size = bytes[from..].find_where(next => next != byte) else (bytes.size - from)
+      if size >= min_hole_size { return Damage { from, to: from + size, ends_record: false } }
+    } else if byte == '<' and bytes[from..].starts_with_no_case_ascii(utf16_end_of_record) {
+      return Damage { from, to: from + utf16_end_of_record.size, ends_record: true }
+    }
+  }
+
+  none
+}
+
+// Adds the records of a stretch that has no damage. Returns true if it stops inside another.
+fn Parsed.read(edit self, bytes: [u8], extra_fields: [Text]) -> Bool {
   var record = Record {}, record_start = 0, at = 0
   while next_token(bytes, edit at) is some(token) {
     match token {
@@ -98,7 +124,7 @@ fn Parsed.read(edit self, bytes: [u8], extra_fields: [Text]) {
     }
   }
 
-  if record.is_begun { @reject(:unfinished) }
+  record.is_begun
 }
 
 fn Parsed.add(edit self, record: Record) {

@@ -280,12 +280,19 @@ test "text that only resembles damage is read as it stands" {
 }
 
 test "a binary file, or one in UTF-16, isn't taken for a damaged log" {
+  hole = "\u{0}".repeat(4)
   expect parse("SQLite format 3{hole}<1:2>{hole}") == Parsed {}
-  expect parse(first.bytes.flat_map(byte => concat([[byte, 0]]))) == Parsed {}
+  expect parse(in_utf16(first, each(ByteOrder.all))) == Parsed {}
 }
 
 test "many long lengths don't each cost a search of all that they cover" {
   expect parse("<A:999999><EOR>".repeat(200_000)).bad_records.size == 200_000
+}
+
+test "many places of damage don't each cost a search of the rest" {
+  damage = each(List.filled(4, u8(0)), List.filled(4, u8(0xff)), in_utf16("<EOR>", :big_endian))
+  log = List.filled(200_000, concat([damage, "<EOH>"])).flat_map(part => part)
+  expect not parse(log).bad_records.is_empty()
 }
 
 test "any bytes can be parsed" (bytes: List<u8>) { _ = parse(bytes) }
