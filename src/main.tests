@@ -1202,6 +1202,55 @@ test "a mistake in the entry's options is refused, and nothing is written" with 
   })
 }
 
+test "a second --received or --report is refused, and nothing is written" with scenarios {
+  at_station(() => {
+    write_file("logs/mult.adi", contest_record("1200 K1A 20m"))
+    expect_refusal(
+      "logs mult.adi {to_entry} - --received RST_RCVD --received SRX_STRING",
+      "--received was given twice",
+    )
+    expect_refusal("logs mult.adi --report a.txt --once --report a.txt", "--report was given twice")
+  })
+}
+
+table Single | value: Str         | other: Str {
+  log        | "a.log"            | "b.log"
+  report     | "a.txt"            | "b.txt"
+  cabrillo   | "entry.log"        | "-"
+  call       | "W1AW"             | "K1ABC"
+  sent       | "RST_SENT"         | "STX_STRING"
+  received   | "RST_RCVD"         | "SRX_STRING"
+  start      | "2027-01-09T12:00" | "2027-01-09T11:00"
+  end        | "2027-01-10T11:59" | "2027-01-10T12:59"
+}
+
+test "no option that takes one value can be given twice" with scenarios {
+  set_time_limit(120s)
+  each_once = Single.all.map(option => "--{option.name} {option.value}").join(" ")
+  at_station(() => {
+    write_file("logs/mult.adi", contest_record("1200 K1A 20m"))
+    for option in Single.all {
+      for again in [" {option.value}", "={option.other}"] {
+        expect_refusal(
+          "logs --{option.name}{again} mult.adi --once {each_once}",
+          "--{option.name} was given twice",
+        )
+      }
+    }
+
+    expect run_command("logs mult.adi --once {each_once}") == CommandResult {}
+  })
+}
+
+test "the help says that the entry's - is standard output" with scenarios {
+  at_station(() => {
+    help = run_command(each("--help", "-h"))
+    expect help.exit_code == 0 and help.stderr == "" and help.stdout.starts_with("usage: bandwatch")
+    expect help.stdout.contains("where to write the entry (- for standard output)\n")
+    expect not help.stdout.contains("input")
+  })
+}
+
 test "a header is written as it was given" with scenarios {
   header = each("SOAPBOX:", "X-2ND-OP: José\tQSO: 73 ", "QSO-COUNT: 9")
   with_old_entry(() => {
