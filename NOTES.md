@@ -17,6 +17,7 @@ None.
 11. Editing only an exchange changes no flag.
 12. No `QSO:` line is for a contact outside the contest.
 13. The contest's hours change no flag.
+14. No value on the command line is dropped in silence.
 
 ## Other rules
 **Contacts**
@@ -49,6 +50,7 @@ None.
 **Outputs**
 - The watch has no set hours, and goes on until the watcher is stopped.
 - SIGTERM and SIGHUP stop the watcher as Ctrl-C does. It reads every log again, and waits up to 15 s for saves under way. A log counts as being saved for 10 s after it changes, unless it's whole and known to be closed. One that still does at the end gets a warning. A second Ctrl-C kills it, and leaves the interim report.
+- `--once` adds nothing to the watcher's own log. `--log` then only names a file that no other output may be.
 - The log file is added to, and the report is replaced. If either can't be written at startup, the watcher exits. Later it warns and keeps trying, and exits with 1 if it still can't at the end.
 - An output isn't written if it's one of the logs under any name, or a link to a missing file. While a log links to a missing file, nor is an output that would be a new file in the folder. At startup that's a mistake on the command line, and later it's an output that can't be written.
 - If standard output isn't a terminal, it gets a line for each change. Closing it doesn't stop the watch, and nor does leaving it unread, as after Ctrl-S. It catches up when it's read again. If it's still unread when the watcher stops, it gets up to 4 s, and the rest is dropped.

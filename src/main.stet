@@ -268,7 +268,19 @@ fn run(options: Options) -> u8 {
 
 fn report_failure(failure: LogLine) -> u8 { io.report(1, "bandwatch: {failure}") }
 
+// The library describes every - as input or output.
+fn print_help(lines: [LogLine]) -> u8 {
+  for line in lines {
+    Console.print(line.unquoted().replace("standard input or output", "standard output"))
+  }
+
+  0
+}
+
 fn main() -> u8 {
-  options = cli.read<Options>("bandwatch") catch e { return cli.report(e) }
+  options = cli.read<Options>("bandwatch", reject_repeats: true, prints_help: false) catch e {
+    return if e.reason is :help { print_help(e.help) } else { cli.report(e) }
+  }
+
   run(options) catch e { report_failure("{e}") }
 }

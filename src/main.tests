@@ -1161,7 +1161,7 @@ test "a mistake in the entry's options is refused, and nothing is written" with 
   }
 
   for call in ["", "W1 AW", "W1-AW", "É1A"] {
-    cases.push(("{to_entry} - --call '{call}'", "--call: has to be letters, digits and /"))
+    cases.push(("--once --cabrillo - --call '{call}'", "--call: has to be letters, digits and /"))
   }
 
   for header in ["", "CLUB", ": x", "Club: x", "MY CLUB: x", " CLUB: x", "CLUB:x", "A_B: x"] {
