@@ -405,6 +405,27 @@ test "stopping waits for a save that has written only the old contacts so far" w
   })
 }
 
+test "stopping waits for a save, even if another program has closed the log" with scenarios {
+  log = adif_log(["1200 K1A 20m", "1205 K2B 40m"])
+  at_station(() => {
+    write_file("logs/run.adi", log)
+    watcher = start_command("logs run.adi")
+    wait(1s)
+    _ = tasks.all(
+      () => rewrite_slowly("run.adi", log, adif_log(["1200 K1A 20m"]).size, 4s),
+      () => {
+        _ = tasks.sleep(100ms)
+        as_logger(() => { _ = io.open_to_write("logs/run.adi") })
+        _ = tasks.sleep(900ms)
+        watcher.signal(:int)
+      },
+    )
+    expect watcher.wait_for_exit(7s) == 0 and has_totals("1 early band change, 0 duplicates")
+    expect report_body().contains("run.adi   correct         2      1\n")
+    expect flag_history() == "1 raised" and not report_body().contains("Warning")
+  })
+}
+
 // The journal's lines, without their times.
 fn journal_lines() -> List<Text> {
   text = read_file("bandwatch.log") else panic("there's no journal")
