@@ -229,6 +229,97 @@ test "stopping gets the whole of a save, wherever that has paused" {
     == ["run.adi was still changing, so its newest contacts may not be checked"]
 }
 
+// What a second program may do to a log, without changing its contents.
+type Meddling = open_and_close | touch | chmod | move_away_and_back
+
+fn meddle(how: Meddling, path: Path) {
+  match how {
+    :open_and_close => _ = io.open_to_write(path)
+    :touch => {
+      stat = io.open_to_write(path).stat()
+      file_details.set_times(path, stat.modified, stat.modified)
+    }
+    :chmod => file_details.chmod(path, 0o600)
+    :move_away_and_back => {
+      io.rename(path, "logs/away")
+      io.rename("logs/away", path)
+    }
+  }
+}
+
+// A time after a save paused, in tenths of a second.
+type Tenths = Int where 0 <= it <= 99
+type Meddlings = List<(Meddling, Tenths)> where it.size <= 3
+
+// A save that has written `kept` of the log's three contacts when it pauses. The last of those may
+// have been corrected a while before.
+data PausedSave { kept: Kept, pause: Tenths, stop_at: Tenths, corrected_before: Tenths? }
+type Kept = Int where 0 <= it <= 2
+
+test "stopping gets all of a save that pauses under 10 s, whatever else is done to the log" (
+  save: PausedSave,
+  meddlings: Meddlings,
+) {
+  set_time_limit(120s)
+  expect_whole_save(save, meddlings)
+}
+
+test "stopping gets a save that goes on at the last moment, or soon follows a correction" {
+  save = each(
+    PausedSave { kept: 2, pause: 99, stop_at: 0, corrected_before: none },
+    PausedSave { kept: 2, pause: 50, stop_at: 5, corrected_before: 90 },
+  )
+  expect_whole_save(save, [(:open_and_close, 0)])
+}
+
+fn expect_whole_save(save: PausedSave, meddlings: [(Meddling, Tenths)]) {
+  contacts = ["1200 K1ABC 20m", "1201 G4XY 20m", "1202 W1AW 20m"]
+  log = adif_log(contacts)
+  var folder = open_folder()
+  io.save("logs/run.adi", if save.corrected_before is none { log } else { log.replace("W1", "W2") })
+  folder.run_for(1m)
+
+  file = io.open_to_write("logs/run.adi")
+  if save.corrected_before is some(tenths) {
+    file.write_at(0, log)
+    folder.run_for(100ms * tenths)
+  }
+
+  cut_at = adif_log(contacts[..save.kept]).size
+  file.resize(cut_at)
+  paused_at = Clock.monotonic()
+  _ = tasks.all(
+    () => {
+      folder.run_for(100ms * save.stop_at)
+      folder.stop()
+    },
+    () => {
+      _ = tasks.sleep(100ms * save.pause)
+      file.add(log[cut_at..]) catch _ { panic("the save failed") }
+    },
+    () => {
+      for (how, at) in meddlings.sorted_by(meddling => meddling.1) {
+        _ = tasks.sleep(max(paused_at + 100ms * at - Clock.monotonic(), 0s))
+        meddle(how, "logs/run.adi") catch _ { panic("the second program failed") }
+      }
+    },
+  )
+  expect folder.files[0].log.contacts.map(contact => contact.entry) == adif.parse(log).entries
+}
+
+test "stopping waits until 10 s after a deletion, and no longer" {
+  var folder = open_folder()
+  io.save("logs/run.adi", adif_log([]))
+  deleted_at = Clock.monotonic()
+  stop_after = each(0s, 1s, 3s, 9s, 11s)
+  folder.run_for(stop_after)
+
+  folder.stop()
+  due = deleted_at + max(10s, stop_after)
+  expect due <= Clock.monotonic() < due + 500ms
+  expect folder.sizes() == [0, 1] and folder.warnings().is_empty()
+}
+
 test "stopping doesn't wait for logs that are closed, or have been left alone" {
   var folder = open_folder()
   file = io.open_to_write("logs/run.adi")
