@@ -49,7 +49,7 @@ None.
 
 **Outputs**
 - The watch has no set hours, and goes on until the watcher is stopped.
-- SIGTERM and SIGHUP stop the watcher as Ctrl-C does. It reads every log again, and waits up to 15 s for saves under way. A log counts as being saved for 10 s after it changes, unless it's whole and known to be closed. One that still does at the end gets a warning. A second Ctrl-C kills it, and leaves the interim report.
+- SIGTERM and SIGHUP stop the watcher as Ctrl-C does. It reads every log again, and waits up to 15 s for saves under way. A log counts as being saved for 10 s after it changes, unless it's whole and known to be closed. Even then it does for 10 s after it's seen to lose a contact, by a deletion, an edit or half of a save, and even if the contact comes back. One that still does at the end gets a warning. A second Ctrl-C kills it, and leaves the interim report.
 - `--once` adds nothing to the watcher's own log. `--log` then only names a file that no other output may be.
 - The log file is added to, and the report is replaced. If either can't be written at startup, the watcher exits. Later it warns and keeps trying, and exits with 1 if it still can't at the end.
 - An output isn't written if it's one of the logs under any name, or a link to a missing file. While a log links to a missing file, nor is an output that would be a new file in the folder. At startup that's a mistake on the command line, and later it's an output that can't be written.

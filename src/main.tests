@@ -386,6 +386,9 @@ test "stopping waits for a save that's under way, and writes the final report" w
         watcher.signal(signal)
       },
     )
+
+    // The log lost contacts five seconds ago.
+    expect watcher.wait_for_exit(4500ms) is none
     expect watcher.wait_for_exit(1s) == 0 and has_totals("2 early band changes, 1 duplicate")
     expect read_file("bandwatch-report.txt")?.starts_with("Final report") == true
   })
@@ -445,7 +448,7 @@ fn flag_history() -> Text {
 test "the journal has each flag and warning, with the position and the contacts" with scenarios {
   while_watching(watcher => {
     save("mult.adi", ["1201 K1ABC 21m"])
-    wait(3s)
+    wait(10s)
     append("mult.adi", "1202 W1AW 20m")
     watcher.signal(:int)
     expect watcher.wait_for_exit(1s) == 0
@@ -548,6 +551,7 @@ fn during(contest: Contest, scene: fn()) {
 
     // Stopping reads every log afresh, and mustn't find anything that the watch had missed.
     (history, interim) = (flag_history(), report_body())
+    wait(10s)  // A log that lost contacts any later would hold it up.
     watcher.signal(:int)
     expect watcher.wait_for_exit(1s) == 0
     expect flag_history() == history and report_body() == interim

@@ -257,11 +257,16 @@ pub fn LogFolder.stop(edit self) {
   for edit file in @files { file.read_at = began }
 
   loop {
-    _ = @refresh()
     now = Clock.monotonic()
+    _ = @refresh()
     if now >= began + closing_time or not @files.any(file => file.is_changing(now)) {
       @stopped_at = now
       return
+    }
+
+    // A save may go on at the last moment, so each log is read again when its time is up.
+    for edit file in @files {
+      if file.saving_until is some(time) and now < time { file.read_by(time) }
     }
 
     @wait()
@@ -283,9 +288,10 @@ fn LogFile.path_in(self, folder: Path) -> Path { log_path(folder, @log.position.
 // Later changes don't put the read off, so a log that never rests is still checked.
 fn LogFile.note_change(edit self, now: MonotonicTime, is_closed: Bool) {
   @is_closed = is_closed
-  soon = now + read_delay
-  @read_at = min(@read_at else soon, soon)
+  @read_by(now + read_delay)
 }
+
+fn LogFile.read_by(edit self, time: MonotonicTime) { @read_at = min(@read_at else time, time) }
 
 // Returns true if the log now has different contacts or warnings.
 fn LogFile.reread(edit self, folder: Path, extra_fields: [Text]) -> Bool {
@@ -298,6 +304,13 @@ fn LogFile.reread(edit self, folder: Path, extra_fields: [Text]) -> Bool {
 
   @last_stat = stat
   verdict = @log.offer(reading, @is_closed, now)
+
+  // Linux doesn't say which program closed the log, so its writer may have only paused.
+  if @log.lost_at is some(time) {
+    until = time + position_log.long_patience
+    @saving_until = max(@saving_until else until, until)
+  }
+
   @read_at = if verdict is :read_again_at(time) { time } else { none }
   verdict == :believed
 }

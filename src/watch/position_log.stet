@@ -34,6 +34,10 @@ pub type PositionLog {
   // Each loss that has been seen, and none of whose contacts has been seen since. There may be
   // several, so that half of the next save doesn't restart the wait for a real deletion.
   doubts: List<Doubt> = [],
+  doubted: Set<Contact> = Set(),  // what the last reading had, if it's in doubt
+  // When a reading last lacked a contact that the one before it had, whether or not it was
+  // believed.
+  pub readonly lost_at: MonotonicTime? = none,
 }
   claim every a in @doubts {
     every b in @doubts {
@@ -103,9 +107,18 @@ pub fn PositionLog.offer(
     }
   }
 
+  // Each reading that loses a contact is dated, and no other is.
+  claim @last_read() == Set.of((old self).contacts_in(reading))
+  claim @lost_at == if @last_read().has_all((old self).last_read()) { old @lost_at } else { now }
+
   contacts = @contacts_in(reading)
-  lost = Set.of(@contacts).difference(Set.of(contacts))
+  found = Set.of(contacts)
+  lost = Set.of(@contacts).difference(found)
+  is_new_loss = if @is_in_doubt() { not found.has_all(@doubted) } else { not lost.is_empty() }
+  if is_new_loss { @lost_at = now }
+
   if not lost.is_empty() {
+    @doubted = found
     @doubts.retain(doubt => lost.has_all(doubt.lost))
     since = @doubts.first_where(doubt => doubt.lost == lost)?.since else now
     @doubts.push_unique(Doubt { lost, since })
@@ -114,6 +127,7 @@ pub fn PositionLog.offer(
   }
 
   @doubts = []
+  @doubted = Set()
   match reading {
     :parsed(parsed) => @extras = parsed.extras
     :missing => @extras = []
@@ -130,6 +144,10 @@ pub fn PositionLog.offer(
 
 spec fn PositionLog.lost_in(self, reading: Reading) -> Set<Contact> {
   Set.of(@contacts).difference(Set.of(@contacts_in(reading)))
+}
+
+spec fn PositionLog.last_read(self) -> Set<Contact> {
+  if @is_in_doubt() { @doubted } else { Set.of(@contacts) }
 }
 
 spec fn time_to_wait(reading: Reading, is_closed: Bool) -> Duration {
