@@ -1154,6 +1154,51 @@ test "512 bytes of 0xFF in the middle of a log stop the entry" with scenarios {
   })
 }
 
+test "a callsign that's cut short before a letter such as Ø stops the entry" with scenarios {
+  with_old_entry(() => {
+    write_file("logs/run.adi", contest_record("1200 SMØABC 20m"))
+    write_file("logs/mult.adi", contest_record("1201 SMØABC 20m").replace("CALL:7", "CALL:2"))
+    expect_no_entry("logs run.adi mult.adi {to_entry} -", [
+      "mult.adi: record 1 has an invalid CALL, so it isn't checked",
+    ])
+    expect report_body().contains("run.adi   correct         1      0\n")
+    expect report_body().contains("mult.adi  correct         0      0\n")
+  })
+}
+
+test "a callsign that's cut short before a hyphen stops the entry" with scenarios {
+  with_old_entry(() => {
+    cut = contest_record("1201 K1ABC-7 20m").replace("CALL:7", "CALL:5")
+    write_file("logs/run.adi", contest_record("1200 K2B 20m") + cut)
+    expect_no_entry("logs run.adi {to_entry} -", [
+      "run.adi: record 2 has an invalid CALL, so it isn't checked",
+    ])
+    expect report_body().contains("run.adi   correct         1      0\n")
+  })
+}
+
+test "unusual callsigns, comments and accents are entered with no warning" with scenarios {
+  at_station(() => {
+    write_file(
+      "logs/run.adi",
+      "Made by Jörg's logger <EOH>\n"
+        + contest_record("1200 SMØABC 20m", more: "<NAME:4>José")
+          .replace("ABC ", "ABC // new one\n")
+        + contest_record("1202 K1ABC-7 20m", more: "<QTH:8>ÿÿÿÿ")
+          .replace("-7 ", "-7//portable\n")
+          .replace("CW ", "CW fast "),
+    )
+    write_file("logs/mult.adi", contest_record("1201 SMØABC 20m"))
+    expect_entry("run.adi mult.adi", [
+      "QSO: 14000 CW 2027-01-09 1200 W1AW 599 5 SMØABC 599 4 0",
+      "QSO: 14000 CW 2027-01-09 1201 W1AW 599 5 SMØABC 599 4 1",
+      "QSO: 14000 CW 2027-01-09 1202 W1AW 599 5 K1ABC-7 599 4 0",
+    ])
+    expect has_totals("0 early band changes, 1 duplicate\n")
+      and not report_body().contains("Warning")
+  })
+}
+
 test "an entry that can't be saved is a failure, and the report says why" with scenarios {
   with_old_entry(() => {
     expect_no_entry("logs run.adi {to_entry} nowhere/entry", [
