@@ -140,6 +140,62 @@ test "a callsign that's corrected by hand, without its length, isn't read as the
   expect parsed.bad_records == [BadRecord { number: 1, fault: :invalid(:call) }]
 }
 
+table Piece | text: Str | can_end_word: Bool {
+  letter    | "A"       | true
+  digit     | "7"       | true
+  accented  | "Ø"       | true
+  cyrillic  | "Ж"       | true
+  hyphen    | "-"       | false
+  dot       | "."       | false
+  quote     | "’"       | false
+  suffix    | "/P"      | true
+}
+
+type Pieces = List<Piece> where 1 <= it.size <= 5
+
+// A record with `more` straight after one field's value. Its length takes in `taken` bytes of that.
+fn record_with(field: Field, more: Str, taken: Int = 0) -> Text {
+  fields: List<(Field, Text)> = [
+    (:call, "K1ABC"),
+    (:date, "20270109"),
+    (:time_on, "1200"),
+    if field is :frequency { (:frequency, "14.1") } else { (:band, "20m") },
+    (:mode, "CW"),
+  ]
+  written = fields.map(((each_field, value)) => {
+    if each_field == field {
+      "<{field.tag}:{value.size + taken}>{value}{more}"
+    } else {
+      "<{each_field.tag}:{value.size}>{value}"
+    }
+  })
+
+  "{written.join("")}<EOR>"
+}
+
+test "no needed field is believed if it stops inside a word" (field: Field, pieces: Pieces) {
+  ending = if pieces[pieces.size - 1].can_end_word { "" } else { "1" }
+  more = pieces.map(piece => piece.text).join("") + ending
+  for taken in 0..more.size {
+    parsed = parse(record_with(field, more, taken) + second)
+    expect parsed.entries == parse(second).entries
+    expect parsed.bad_records == [BadRecord { number: 1, fault: :invalid(field) }]
+  }
+}
+
+test "any text after a space or // is a comment" (field: Field, pieces: Pieces) {
+  comment = pieces.map(piece => piece.text).join("")
+  for gap in [" ", "\r\n", "\u{a0}", "//", ", "] {
+    expect parse(record_with(field, gap + comment)) == parse(first)
+  }
+}
+
+test "a needed field can't stop just before a single /" {
+  field = each(Field.all)
+  expect parse(record_with(field, each("/", "/ P"))).bad_records
+    == [BadRecord { number: 1, fault: :invalid(field) }]
+}
+
 test "records that a power cut turned to zeros are reported" {
   zeros = "\u{0}".repeat(first.size)
   parsed = parse(first + zeros + second + zeros)
