@@ -25,6 +25,7 @@ None.
 - A record needs CALL, QSO_DATE, TIME_ON, MODE, and BAND or else FREQ. One that lacks any is left out of both rules, with a warning.
 - So is a record that has lost its `<EOR>`, together with any that it runs into. That shows as two values for one of those fields. The same value twice counts once.
 - So is a record in which a stated length is wrong. That shows as one of those fields stopping in the middle of a word or holding a `<`, or as any value that takes in `<EOR>` or one of their tags, and then either isn't followed by a tag or holds both CALL and TIME_ON. The records after it are still read.
+- A field stops in the middle of a word if more of a character follows it, or a letter or digit of any script does before the next space or tag, as in `SMØABC` or `K1ABC-7`. It doesn't if it ends in a space, or `//` comes straight after it. A field that the rules need also does if a single `/` comes straight after it.
 - Four or more zero bytes in a row, as a power cut leaves, are reported as an unfinished record. So are four or more 0xFF bytes, and each record whose `<EOR>` is in UTF-16, in either byte order. That's so even inside a value, and the records after them are still read. A log with no other `<EOR>` or `<EOH>` is reported as not ADIF.
 - Sound ADIF is believed, even where damage has left it so. That can hide a contact with no warning: a wrong length that takes in part of the next record and ends just before a tag, a lost `<EOR>` between identical contacts, or a last record with no readable tag.
 - Modes match ignoring case, and USB and LSB count as SSB. SUBMODE isn't compared.

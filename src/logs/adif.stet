@@ -5,7 +5,7 @@ import time
 import unicode
 import ./band { Band }
 import ./entry { Entry }
-import ./extras { Extras }
+import ./extras { Extras, cuts_word }
 
 // The fields that the rules need. All others are skipped, unless they're asked for.
 pub table Field | tag: Str {
@@ -209,9 +209,9 @@ fn opens(tag: [u8], field: Field) -> Bool {
 
 // Whether a value's length is too short for it, as after a correction by hand.
 fn stops_mid_word(value: [u8], rest: [u8]) -> Bool {
-  (some(last), some(next)) = (value.last(), rest.first()) else return false
-  is_suffix = next == '/' and not rest.starts_with("//")  // Some programs begin a comment with //.
-  not last.is_space() and (next.is_letter() or next.is_digit() or is_suffix)
+  last = value.last() else return false
+  is_suffix = not last.is_space() and rest.starts_with("/") and not rest.starts_with("//")
+  is_suffix or cuts_word(value, rest)
 }
 
 fn field_named(name: [u8]) -> Field? {

@@ -35,14 +35,12 @@ internal fn Extras.add(edit self, name: Str, value: [u8], rest: [u8]) {
   if value.has('<') or cuts_word(value, rest) { field.flaw = :wrong_length }
 }
 
-// Unlike a callsign, an exchange may have any character in a word, as in EU-005 or José.
-fn cuts_word(value: [u8], rest: [u8]) -> Bool {
-  last = value.last() else return false
-
-  // Some programs' comments begin so.
-  if last.is_space() { return false }
-  if rest.starts_with("//") { return false }            // Some programs begin a comment with //.
-  if rest.first() is some(0x80..=0xbf) { return true }  // It stops inside a character.
+// A word may have any character in it, as in EU-005 or José.
+internal fn cuts_word(value: [u8], rest: [u8]) -> Bool {
+  (some(last), some(next)) = (value.last(), rest.first()) else return false
+  if last.is_space() or next.is_space() or next == '<' { return false }
+  if rest.starts_with("//") { return false }  // Some programs begin a comment with //.
+  if next is 0x80..=0xbf { return true }      // It stops inside a character.
 
   text = rest[..rest.find_or_end('<')].utf8_lossy()
   (remainder, _) = unicode.split_prefix_where(text, char => not char.is_space())
