@@ -78,17 +78,20 @@ const utf16_end_of_record = "<\u{0}E\u{0}O\u{0}R\u{0}>"
 data Damage { from: Int, to: Int, ends_record: Bool }
 
 fn next_damage(bytes: [u8], start: Int) -> Damage? {
-  for from in start..bytes.size {
-    byte = bytes[from]
-    if byte is 0 | 0xff {
-      size = bytes[from..].find_where(next => next != byte) else (bytes.size - from)
-      if size >= min_hole_size { return Damage { from, to: from + size, ends_record: false } }
-    } else if byte == '<' and bytes[from..].starts_with_no_case_ascii(utf16_end_of_record) {
-      return Damage { from, to: from + utf16_end_of_record.size, ends_record: true }
+  var at = start
+  loop {
+    at += try bytes[at..].find_where(byte => byte is 0 | 0xff)
+    if at > start and bytes[at - 1..].starts_with_no_case_ascii(utf16_end_of_record) {
+      return Damage { from: at - 1, to: at - 1 + utf16_end_of_record.size, ends_record: true }
     }
-  }
 
-  none
+    size = bytes[at..].find_where(byte => byte != bytes[at]) else (bytes.size - at)
+    if size >= min_hole_size {
+      return Damage { from: at, to: at + size, ends_record: false }
+    }
+
+    at += size
+  }
 }
 
 // Adds the records of a stretch that has no damage. Returns true if it stops inside another.
