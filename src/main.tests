@@ -275,6 +275,60 @@ test "a log's link needn't lead anywhere yet, if no output could become its file
   })
 }
 
+test "two LOGs that are one file are refused" with scenarios {
+  is_hard = each(false, true)
+  at_station(() => {
+    as_logger(() => {
+      io.remove("logs/mult.adi")
+      if is_hard {
+        file_details.make_hard_link("logs/run.adi", "logs/mult.adi")
+      } else {
+        file_details.make_symlink("run.adi", "logs/mult.adi")
+      }
+    })
+
+    expect_refusal(
+      "logs run.adi mult.adi {each("", "--once", "{to_entry} entry.log")}",
+      "the LOGs run.adi and mult.adi are the same file",
+    )
+  })
+}
+
+test "separate logs may have equal contents" with scenarios {
+  at_station(() => {
+    for name in ["run.adi", "mult.adi"] {
+      write_file("logs/{name}", contest_record("1205 K1A 20m"))
+    }
+
+    expect_entry(
+      "run.adi mult.adi --fast run.adi=1m --fast mult.adi=2m"
+        + " --header 'CONTEST: CQ-WW-CW' --header 'CATEGORY-OPERATOR: MULTI-OP'",
+      [
+        "CONTEST: CQ-WW-CW",
+        "CATEGORY-OPERATOR: MULTI-OP",
+        "QSO: 14000 CW 2027-01-09 1203 W1AW 599 5 K1A 599 4 1",
+        "QSO: 14000 CW 2027-01-09 1204 W1AW 599 5 K1A 599 4 0",
+      ],
+    )
+    expect has_totals("0 early band changes, 1 duplicate\n")
+      and not report_body().contains("Warning")
+  })
+}
+
+test "a LOG whose link leaves the folder is named, and nothing is written" with scenarios {
+  at_station(() => {
+    as_logger(() => {
+      io.rename("logs/run.adi", "real.dat")
+      file_details.make_symlink("../real.dat", "logs/run.adi")
+    })
+
+    before = all_files()
+    expect run_command("logs run.adi mult.adi {each("", "--once", "{to_entry} entry.log")}")
+      == CommandResult { exit_code: 1, stderr: "bandwatch: run.adi: its link leaves the folder\n" }
+    expect all_files() == before
+  })
+}
+
 test "the outputs may be in the folder, beside the logs" with scenarios {
   at_station(() => {
     watcher = start_command("logs run.adi mult.adi --log logs/flags --report logs/report")
