@@ -2,6 +2,7 @@
 import file_details
 import io
 import sim
+import system
 import tasks
 import unix
 import extra/tui
@@ -12,6 +13,7 @@ import server/scenarios {
 import ./contest { Change, Contest, Told, options_for }
 import ./logs/samples { adif_log, adif_records, contest_record, in_utf16 }
 import ./rules/model { Logged, Period, Seat }
+import ./watch/log_folder
 
 // run.adi leaves 20m too soon, and mult.adi repeats K1ABC.
 const run_log = adif_log(["1200 K1ABC 20m", "1205 G4XY 40m"])
@@ -291,6 +293,94 @@ test "two LOGs that are one file are refused" with scenarios {
       "logs run.adi mult.adi {each("", "--once", "{to_entry} entry.log")}",
       "the LOGs run.adi and mult.adi are the same file",
     )
+  })
+}
+
+// What's under a LOG's name. A link is to an earlier LOG or to one of two other files.
+type Target = Int where 0 <= it <= 4
+type Naming = own_file | soft_link(Target) | hard_link(Target)
+type Namings = List<Naming> where 2 <= it.size <= 4
+
+test "an entry has each file's contacts once, however the LOGs are linked" (namings: Namings)
+    with scenarios {
+  set_time_limit(120s)
+  at_station(() => {
+    // Each name, and the name of the file that it leads to.
+    var files = Map<Text, Text>.of_pairs([("a.dat", "a.dat"), ("b.dat", "b.dat")])
+    for name, _ in files { write_file("logs/{name}", contest_record("1200 K1A 20m")) }
+    for i, naming in namings {
+      name = "{i}.adi"
+      (:soft_link(target) | :hard_link(target)) = naming else {
+        write_file("logs/{name}", contest_record("1200 K1A 20m"))
+        files[name] = name
+        continue
+      }
+
+      other = files.keys()[target % files.size]
+      as_logger(() => if naming is :soft_link(_) {
+        file_details.make_symlink(system.any_path(other), "logs/{name}")
+      } else {
+        file_details.make_hard_link("logs/{files[other]}", "logs/{name}")
+      })
+
+      files[name] = files[other]
+    }
+
+    logs = files.keys()[2..]
+    before = all_files()
+    outcome = run_command("logs {logs.join(" ")} {to_entry} -")
+    if Set.of(logs.map(log => files[log])).size == logs.size {
+      expect outcome.exit_code == 0 and outcome.stdout.count("QSO: ") == logs.size
+    } else {
+      expect outcome.exit_code == 2 and outcome.stdout == "" and all_files() == before
+      [one, another] = logs.filter(log => outcome.stderr.contains(log)) else panic("not two names")
+      expect files[one] == files[another]
+    }
+  })
+}
+
+table Step   | name: Str {
+  up         | ".."
+  here       | "."
+  folder     | "logs"
+  subfolder  | "sub"
+  file       | "run.adi"
+  missing    | "gone"
+  link_down  | "down"
+  link_out   | "out"
+  link_above | "above"
+  itself     | "link.adi"
+}
+
+type Steps = List<Step> where 1 <= it.size <= 4
+
+test "a link is said to leave the folder just when it can't be followed for that" (steps: Steps)
+    with scenarios {
+  set_time_limit(120s)
+  at_station(() => {
+    for file in ["logs/sub/sub/run.adi", "logs/sub/run.adi", "run.adi"] {
+      write_file(file, run_log)
+    }
+
+    var is_denied = false
+    as_logger(() => {
+      file_details.make_symlink("sub/sub", "logs/down")
+      file_details.make_symlink("../run.adi", "logs/out")
+      file_details.make_symlink("..", "logs/sub/above")
+      target = steps.map(step => step.name).join("/")
+      file_details.make_symlink(system.any_path(target), "logs/link.adi")
+      _ = io.stat(log_folder.log_path("logs", "link.adi")) catch e {
+        is_denied = e.reason is :denied
+      }
+    })
+
+    outcome = run_command("logs mult.adi link.adi --once")
+    refusal = CommandResult {
+      exit_code: 1,
+      stderr: "bandwatch: link.adi: its link leaves the folder\n",
+    }
+
+    expect (outcome == refusal) == is_denied
   })
 }
 
