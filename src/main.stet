@@ -112,6 +112,21 @@ fn clash(outputs: Outputs, folder: Path, logs: [Text]) -> LogLine? {
   none
 }
 
+// One file under two names would have each of its contacts counted twice.
+fn logs_clash(folder: Path, logs: [Text]) -> LogLine? {
+  var found = List<(Text, io.Stat)>()
+  for name in logs {
+    stat = io.stat(log_path(folder, name)) else continue
+    if found.first_where(((_, other)) => other.is_same_file(stat)) is some((earlier, _)) {
+      return "the LOGs {earlier} and {name} are the same file"
+    }
+
+    found.push((name, stat))
+  }
+
+  none
+}
+
 // `entry` is none for standard output.
 fn entry_clash(entry: Path?, outputs: Outputs, folder: Path, logs: [Text]) -> LogLine? {
   claim if succeeds and result is none and entry is some(output) {
@@ -252,6 +267,10 @@ fn run(options: Options) -> u8 {
   }
 
   if clash(outputs, folder, options.logs) is some(mistake) {
+    return cli.report(cli.invalid("bandwatch", mistake))
+  }
+
+  if logs_clash(folder, options.logs) is some(mistake) {
     return cli.report(cli.invalid("bandwatch", mistake))
   }
 
