@@ -46,6 +46,7 @@ None.
 - A save that deletes or edits a contact takes effect, as a whole, once the same contacts have been absent for 2 s. That's 10 s if the file is cut short, empty or missing, or isn't known to be closed. Catching half of a later save doesn't restart that wait.
 - A log that stays missing has lost its contacts. One that can't be read keeps them. Both get a warning.
 - A log may be a link, but not to a file outside the folder. At startup, a log that can't be looked up, like that one, makes the watcher exit with 1, since it can't be told from the outputs. Later it's a log that can't be read, and an output isn't written while the link ends in that output's file name.
+- At startup, a link that leaves the folder is reported before any clash among the outputs or the LOGs.
 - Other .adi and .adif files in the folder are listed as ignored, on a terminal and in the report, in case a position was forgotten.
 
 **Outputs**

@@ -12,6 +12,7 @@ import ./output/cabrillo { Draft, Form, NoEntry }
 import ./output/report
 import ./rules/board { Board }
 import ./session { Outputs }
+import ./watch/links { leaves_folder }
 import ./watch/log_folder { LogFolder, log_path }
 import ./watch/overlap { is_dangling_link, is_named_like_log, may_create_target, would_overwrite }
 
@@ -28,6 +29,7 @@ claim never uses files except [
   io.stat_no_follow,
   io.is_within,
   io.is_same_file,
+  io.real_path,
   io.list_names,
   file_details.link_target,
   file_watch.watch_tree_filtered,
@@ -258,6 +260,14 @@ fn run(options: Options) -> u8 {
     journal: options.log?.path() else "bandwatch.log",
     report: options.report?.path() else "bandwatch-report.txt",
   }
+
+  // This has to come before any log's link is followed. Other failures are left to `clash`.
+  strays = options.logs.filter(name => leaves_folder(folder, name) catch _ { false })
+  for name in strays {
+    _ = report_failure("{system.unquoted_line(name)}: its link leaves the folder")
+  }
+
+  if not strays.is_empty() { return 1 }
 
   // A path that can't be looked up is tried again with the entry, so that the report can say why.
   if options.cabrillo is some(entry)
