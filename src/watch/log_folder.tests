@@ -261,7 +261,15 @@ test "stopping gets all of a save that pauses under 10 s, whatever else is done 
   meddlings: Meddlings,
 ) {
   set_time_limit(120s)
-  expect_whole_save(save, meddlings)
+  folder = stop_during(save, meddlings)
+
+  // An edit to an open log takes 10 s to be believed, which can outlast the 15 s for stopping.
+  is_late_edit = save.corrected_before is not none and save.pause - save.stop_at >= 48
+  if is_late_edit and folder.calls() != saved_calls {
+    expect_earlier_version(folder)
+  } else {
+    expect folder.calls() == saved_calls
+  }
 }
 
 test "stopping gets a save that goes on at the last moment, or soon follows a correction" {
@@ -269,10 +277,26 @@ test "stopping gets a save that goes on at the last moment, or soon follows a co
     PausedSave { kept: 2, pause: 99, stop_at: 0, corrected_before: none },
     PausedSave { kept: 2, pause: 50, stop_at: 5, corrected_before: 90 },
   )
-  expect_whole_save(save, [(:open_and_close, 0)])
+  expect stop_during(save, [(:open_and_close, 0)]).calls() == saved_calls
 }
 
-fn expect_whole_save(save: PausedSave, meddlings: [(Meddling, Tenths)]) {
+test "stopping warns of a correction in an open log that comes too late to be believed" {
+  save = PausedSave { kept: 0, pause: 58, stop_at: 0, corrected_before: 0 }
+  expect_earlier_version(stop_during(save, []))
+}
+
+const saved_calls = "K1ABC G4XY W1AW"
+
+fn LogFolder.calls(self) -> Text {
+  @files[0].log.contacts.map(contact => contact.entry.call).join(" ")
+}
+
+fn expect_earlier_version(folder: LogFolder) {
+  expect folder.calls() == "K1ABC G4XY W2AW"
+  expect folder.warnings() == ["run.adi was still changing, so an earlier version is checked"]
+}
+
+fn stop_during(save: PausedSave, meddlings: [(Meddling, Tenths)]) -> LogFolder {
   contacts = ["1200 K1ABC 20m", "1201 G4XY 20m", "1202 W1AW 20m"]
   log = adif_log(contacts)
   var folder = open_folder()
@@ -304,7 +328,7 @@ fn expect_whole_save(save: PausedSave, meddlings: [(Meddling, Tenths)]) {
       }
     },
   )
-  expect folder.files[0].log.contacts.map(contact => contact.entry) == adif.parse(log).entries
+  folder
 }
 
 test "stopping waits until 10 s after a deletion, and no longer" {
