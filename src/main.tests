@@ -5,32 +5,19 @@ import sim
 import system
 import tasks
 import unix
-import extra/tui
 import server/scenarios {
-  CommandResult, HostProcess, becomes_true, consistently, main_host, read_file, run_command,
-  set_disk_fault, start_command, wait, write_file,
+  CommandResult, becomes_true, consistently, read_file, run_command, set_disk_fault, start_command,
+  wait, write_file,
 }
 import ./contest { Change, Contest, Told, options_for }
 import ./logs/samples { adif_log, adif_records, contest_record, in_utf16 }
 import ./rules/model { Logged, Period, Seat }
 import ./watch/log_folder
-
-// run.adi leaves 20m too soon, and mult.adi repeats K1ABC.
-const run_log = adif_log(["1200 K1ABC 20m", "1205 G4XY 40m"])
-const mult_log = adif_log(["1201 k1abc 20m"])
-
-fn at_station(scene: fn()) {
-  scenarios.run(main, autostart: false, () => {
-    write_file("logs/run.adi", run_log)
-    write_file("logs/mult.adi", mult_log)
-    scene()
-  })
-}
-
-// The report, without the first line's date.
-fn report_body() -> Text {
-  text = read_file("bandwatch-report.txt") else panic("there's no report")
-  copy (text.cut('\n').1 else panic("the report has one line"))
+import ./scenes/helpers {
+  all_files, append, as_logger, at_station, expect_entry, expect_no_entry, expect_refusal,
+  flag_history, has_both_flags, has_totals, journal_lines, mult_log, on_machine, report_body,
+  restless_entry, restless_log, rewrite_slowly, run_log, save, screen_of, to_entry, while_watching,
+  with_old_entry,
 }
 
 test "the report has each position and each flag" with scenarios {
@@ -59,7 +46,7 @@ test "a fast clock is corrected before contacts are compared" with scenarios {
 }
 
 test "a log with = in its name can be given an offset" with scenarios {
-  scenarios.run(main, autostart: false, () => {
+  on_machine(() => {
     write_file("logs/run.adi", adif_log(["1200 K1ABC 20m"]))
     write_file("logs/pos=2.adi", mult_log)
     expect run_command("logs run.adi pos=2.adi --fast pos=2.adi=90s --once") == CommandResult {}
@@ -95,7 +82,7 @@ test "any log can be given any offset" (parts: NameParts, seconds: u16, is_fast:
   name = parts.map(part => part.text).join("")
   offset = Duration.from_seconds(seconds)
   (option, fast_by) = if is_fast { ("--fast", offset) } else { ("--slow", -offset) }
-  scenarios.run(main, autostart: false, () => {
+  on_machine(() => {
     write_file("logs/run.adi", run_log)
     watcher = start_command("logs '{name}' '{name}=' {option} '{name}={seconds}s'")
     wait(1s)
@@ -156,21 +143,6 @@ test "a mistake on the command line is refused" with scenarios {
     expect refusal.exit_code == 2 and refusal.stderr.contains(mistake.message)
     expect read_file("logs/run.adi") == run_log and read_file("bandwatch-report.txt") is none
   })
-}
-
-// Every file in the working folder and below it, with its contents.
-fn all_files() -> List<(Text, Text?)> {
-  var names = List<Text>()
-  as_logger(() => { names = io.walk(".", _ => true).map(entry => entry.name) })
-  names.map(name => (name, read_file(name)))
-}
-
-fn expect_refusal(arguments: Str, message: Str) {
-  before = all_files()
-  watcher = start_command(arguments)
-  expect watcher.wait_for_exit(1s) == 2 and watcher.stdout() == ""
-  expect watcher.stderr() == "bandwatch: {message} (see --help)\n"
-  expect all_files() == before and before.has(("logs/run.adi", run_log))
 }
 
 table Slip        | arguments: Str                                      | option: Str {
@@ -436,41 +408,6 @@ test "the folder has to be there" with scenarios {
   })
 }
 
-// Runs `scene` with the watcher running, once it has found the two flags.
-fn while_watching(scene: fn(HostProcess)) {
-  at_station(() => {
-    watcher = start_command("logs run.adi mult.adi")
-    expect becomes_true(1s, () => read_file("bandwatch-report.txt") is not none)
-    expect has_both_flags()
-    scene(watcher)
-  })
-}
-
-fn has_totals(totals: Str) -> Bool { report_body().starts_with(totals) }
-fn has_both_flags() -> Bool { has_totals("1 early band change, 1 duplicate\n") }
-
-// Acts as a logging program does, so that the system reports each change.
-fn as_logger<E>(act: fn() fails E) {
-  main_host().run_function(() => act() catch _ { panic("the logging program failed") })
-}
-
-fn append(name: Str, contact: Str) {
-  as_logger(() => io.append_lines("logs/{name}", adif_records([contact])))
-}
-
-fn save(name: Str, contacts: [Str]) { as_logger(() => io.save("logs/{name}", adif_log(contacts))) }
-
-// Empties the file, and writes `contents` back in two parts.
-fn rewrite_slowly(name: Str, contents: Str, cut_at: Int, pause: Duration) {
-  as_logger(() => {
-    file = io.open_to_write("logs/{name}")
-    file.resize(0)
-    file.add(contents[..cut_at])
-    _ = tasks.sleep(pause)
-    file.add(contents[cut_at..])
-  })
-}
-
 test "a new contact is flagged within half a second" with scenarios {
   while_watching(_ => {
     append("mult.adi", "1206 G4XY 40m")
@@ -573,22 +510,6 @@ test "stopping waits for a save, even if another program has closed the log" wit
   })
 }
 
-// The journal's lines, without their times.
-fn journal_lines() -> List<Text> {
-  text = read_file("bandwatch.log") else panic("there's no journal")
-  text.lines().map(line => copy (line.cut(' ').1 else panic("a line has one word")))
-}
-
-// What has happened to the flags, as in "1 raised, 1 withdrawn".
-fn flag_history() -> Text {
-  journal_lines()
-    .filter_map(line => {
-      [_, "flag", number, action, ..] = line.words().list() else return none
-      "{number} {action}"
-    })
-    .join(", ")
-}
-
 test "the journal has each flag and warning, with the position and the contacts" with scenarios {
   while_watching(watcher => {
     save("mult.adi", ["1201 K1ABC 21m"])
@@ -686,7 +607,7 @@ fn save_by(way: Way, name: Str, contents: Str) {
 }
 
 fn during(contest: Contest, scene: fn()) {
-  scenarios.run(main, autostart: false, () => {
+  on_machine(() => {
     for seat in Seat.all { write_file("logs/{seat.log_name}", contest.adif(seat)) }
     watcher =
       start_command("logs run.adi mult.adi spare.adi --fast mult.adi=5m --slow spare.adi=5m")
@@ -932,12 +853,6 @@ test "a final report that can't be written is a failure" with scenarios {
   })
 }
 
-fn screen_of(watcher: HostProcess, columns: Int = 80, rows: Int = 24) -> Text {
-  var pane = tui.Pane.new(columns, rows, 0)
-  _ = pane.push(watcher.terminal_output().bytes)
-  pane.frame(0).text().lines().map(line => line.trim_end()).join("\n").trim_end()
-}
-
 test "a terminal shows the live list, newest first" with scenarios {
   at_station(() => {
     watcher = start_command("logs run.adi mult.adi spare.adi", has_terminal: true)
@@ -1079,8 +994,6 @@ test "a log that was left off the command line is pointed out" with scenarios {
   })
 }
 
-const to_entry = "--once --call W1AW --cabrillo"
-
 test "the entry merges the logs by corrected time" with scenarios {
   at_station(() => {
     write_file(
@@ -1119,44 +1032,6 @@ test "the entry merges the logs by corrected time" with scenarios {
 
           """,
       }
-  })
-}
-
-const restless_log = [
-  "120000 K1A 20m",
-  "120200 K2B 40m",
-  "120300 K3C 20m",
-  "120500 K4D 40m",
-  "120959 K5E 40m",
-  "121000 K6F 40m",
-  "121600 K7G 15m",
-  "122000 K8H 15m",
-  "123000 K9I 10m",
-]
-  .map(contact => contest_record(contact))
-  .join("")
-
-const restless_entry = """
-  START-OF-LOG: 3.0
-  CALLSIGN: W1AW
-  QSO: 14000 CW 2027-01-09 1200 W1AW 599 5 K1A 599 4 0
-  X-QSO: 7000 CW 2027-01-09 1202 W1AW 599 5 K2B 599 4 0
-  QSO: 14000 CW 2027-01-09 1203 W1AW 599 5 K3C 599 4 0
-  X-QSO: 7000 CW 2027-01-09 1205 W1AW 599 5 K4D 599 4 0
-  X-QSO: 7000 CW 2027-01-09 1209 W1AW 599 5 K5E 599 4 0
-  QSO: 7000 CW 2027-01-09 1210 W1AW 599 5 K6F 599 4 0
-  X-QSO: 21000 CW 2027-01-09 1216 W1AW 599 5 K7G 599 4 0
-  QSO: 21000 CW 2027-01-09 1220 W1AW 599 5 K8H 599 4 0
-  QSO: 28000 CW 2027-01-09 1230 W1AW 599 5 K9I 599 4 0
-  END-OF-LOG:
-
-  """
-
-fn with_old_entry(scene: fn()) {
-  at_station(() => {
-    write_file("logs/run.adi", restless_log)
-    write_file("entry.log", "old\n")
-    scene()
   })
 }
 
@@ -1225,14 +1100,6 @@ test "the exchanges can be any fields, and a position is numbered by its place" 
 
     expect report_body().ends_with("\n\nStruck from the entry: 0\n")
   })
-}
-
-fn expect_no_entry(arguments: Str, reasons: [Str]) {
-  lines = reasons.map(reason => "bandwatch: {reason}\n").join("")
-  expect run_command(arguments)
-    == CommandResult { exit_code: 1, stderr: "{lines}bandwatch: no entry was written\n" }
-  expect report_body().ends_with("\n\nNo entry was written\n{reasons.join("\n")}\n")
-  expect not report_body().contains("Struck") and read_file("entry.log") == "old\n"
 }
 
 test "a contact that can't be written stops the entry, and is still flagged" with scenarios {
@@ -1543,7 +1410,7 @@ test "a reason can't send control characters to any output" with scenarios {
   })
 }
 
-// Takes contacts such as "1205 K1ABC 20m", and gives each the ticket's FREQ for its band.
+// Takes contacts such as "1205 K1ABC 20m", and gives each a FREQ 25 kHz up its band.
 fn tuned_log(contacts: [Str]) -> Text {
   records = contacts.map(contact => {
     mhz = match contact.last_bytes(3) {
@@ -1556,12 +1423,6 @@ fn tuned_log(contacts: [Str]) -> Text {
   })
 
   records.join("")
-}
-
-fn expect_entry(arguments: Str, lines: [Str]) {
-  expect run_command("logs {arguments} {to_entry} -") == CommandResult {
-    stdout: "START-OF-LOG: 3.0\nCALLSIGN: W1AW\n{lines.join("\n")}\nEND-OF-LOG:\n",
-  }
 }
 
 test "only the contacts from the first minute to the last are claimed" with scenarios {
@@ -1760,7 +1621,7 @@ test "with any hours, the entry and the report are a plain model's" (all: Weeken
 fn expect_entry_of_model(all: [Logged], period: Period) {
   contest = Contest.new(all)
   (lines, struck, outside) = contest.entry(period)
-  scenarios.run(main, autostart: false, () => {
+  on_machine(() => {
     for seat in Seat.all {
       write_file("logs/{seat.log_name}", contest.numbered_adif(seat))
     }
