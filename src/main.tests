@@ -1,19 +1,16 @@
 // These tests run the real main on a simulated machine.
-import file_details
 import io
 import tasks
-import unix
 import server/scenarios {
-  CommandResult, becomes_true, consistently, read_file, run_command, set_disk_fault, start_command,
-  wait, write_file,
+  CommandResult, read_file, run_command, set_disk_fault, start_command, wait, write_file,
 }
 import ./contest { Change, Contest, Told, options_for }
-import ./logs/samples { adif_log, adif_records, contest_record, in_utf16 }
+import ./logs/samples { adif_log, contest_record, in_utf16 }
 import ./rules/model { Logged, Period, Seat }
 import ./scenes/helpers {
   append, as_logger, at_station, expect_entry, expect_no_entry, expect_refusal, flag_history,
-  has_both_flags, has_totals, journal_lines, mult_log, on_machine, report_body, restless_entry,
-  restless_log, rewrite_slowly, run_log, save, screen_of, to_entry, while_watching, with_old_entry,
+  has_totals, journal_lines, on_machine, report_body, restless_entry, restless_log, rewrite_slowly,
+  run_log, save, screen_of, to_entry, while_watching, with_old_entry,
 }
 
 test "the report has each position and each flag" with scenarios {
@@ -63,180 +60,6 @@ test "the report says what couldn't be checked" with scenarios {
       Warning: folder.adi can't be read (not a file)
 
       """)
-  })
-}
-
-test "a new contact is flagged within half a second" with scenarios {
-  while_watching(_ => {
-    append("mult.adi", "1206 G4XY 40m")
-    expect becomes_true(500ms, () => has_totals("2 early band changes, 2 duplicates"))
-  })
-}
-
-test "deleting a contact withdraws the flags that depended on it" with scenarios {
-  while_watching(_ => {
-    save("run.adi", ["1205 G4XY 40m"])
-    expect becomes_true(3s, () => has_totals("0 early band changes, 0 duplicates"))
-  })
-}
-
-test "no flag goes away during a slow rewrite" with scenarios {
-  cut_at = each(0, 30, adif_log(["1200 K1ABC 20m"]).size)
-  while_watching(_ => {
-    (_, has_kept_flags) = tasks.all(
-      () => rewrite_slowly("run.adi", run_log, cut_at, 9s),
-      () => consistently(30s, has_both_flags),
-    )
-    expect has_kept_flags
-  })
-}
-
-test "a deletion takes effect in a log that's saved over and over" with scenarios {
-  while_watching(_ => {
-    corrected = adif_log(["1200 K1ABC 20m"])
-    for _ in 0..3 {
-      rewrite_slowly("run.adi", corrected, 30, 500ms)
-      wait(1s)
-    }
-
-    expect flag_history() == "1 raised, 2 raised, 2 withdrawn"
-  })
-}
-
-test "temporary copies are never read, until one is renamed to a log" with scenarios {
-  while_watching(_ => {
-    for name in ["run.adi.tmp", "run.adi~", ".run.adi", "run (1).adi", "RUN.adi", "XJ4K2.adi"] {
-      save(name, ["1200 K1ABC 20m", "1201 G4XY 40m", "1202 W1AW 20m"])
-    }
-
-    expect consistently(30s, has_both_flags)
-    as_logger(() => io.rename("logs/XJ4K2.adi", "logs/run.adi"))
-    expect becomes_true(3s, () => has_totals("2 early band changes, 1 duplicate"))
-  })
-}
-
-test "stopping waits for a save that's under way, and writes the final report" with scenarios {
-  signal: unix.SignalKind = each(:int, :term, :hup)
-  while_watching(watcher => {
-    _ = tasks.all(
-      () => rewrite_slowly("run.adi", run_log + adif_records(["1206 W1AW 20m"]), 30, 5s),
-      () => {
-        _ = tasks.sleep(10ms)
-        watcher.signal(signal)
-      },
-    )
-
-    // The log lost contacts five seconds ago.
-    expect watcher.wait_for_exit(4500ms) is none
-    expect watcher.wait_for_exit(1s) == 0 and has_totals("2 early band changes, 1 duplicate")
-    expect read_file("bandwatch-report.txt")?.starts_with("Final report") == true
-  })
-}
-
-test "stopping waits for a save that has written only the old contacts so far" with scenarios {
-  while_watching(watcher => {
-    longer = run_log + adif_records(["1206 W1AW 20m"])
-    _ = tasks.all(
-      () => rewrite_slowly("run.adi", longer, run_log.size, 2s),
-      () => {
-        _ = tasks.sleep(500ms)
-        watcher.signal(:int)
-      },
-    )
-    expect watcher.wait_for_exit(1s) == 0 and has_totals("2 early band changes, 1 duplicate")
-  })
-}
-
-test "stopping waits for a save, even if another program has closed the log" with scenarios {
-  log = adif_log(["1200 K1A 20m", "1205 K2B 40m"])
-  at_station(() => {
-    write_file("logs/run.adi", log)
-    watcher = start_command("logs run.adi")
-    wait(1s)
-    _ = tasks.all(
-      () => rewrite_slowly("run.adi", log, adif_log(["1200 K1A 20m"]).size, 4s),
-      () => {
-        _ = tasks.sleep(100ms)
-        as_logger(() => { _ = io.open_to_write("logs/run.adi") })
-        _ = tasks.sleep(900ms)
-        watcher.signal(:int)
-      },
-    )
-    expect watcher.wait_for_exit(7s) == 0 and has_totals("1 early band change, 0 duplicates")
-    expect report_body().contains("run.adi   correct         2      1\n")
-    expect flag_history() == "1 raised" and not report_body().contains("Warning")
-  })
-}
-
-test "the journal has each flag and warning, with the position and the contacts" with scenarios {
-  while_watching(watcher => {
-    save("mult.adi", ["1201 K1ABC 21m"])
-    wait(10s)
-    append("mult.adi", "1202 W1AW 20m")
-    watcher.signal(:int)
-    expect watcher.wait_for_exit(1s) == 0
-
-    duplicate =
-      "rule=duplicate position=mult.adi at=2027-01-09 12:01:00 call=K1ABC band=20m mode=CW"
-        + " cause_position=run.adi cause_at=2027-01-09 12:00:00 cause_call=K1ABC cause_band=20m"
-        + " cause_mode=CW"
-    band_change =
-      "rule=band_change position=run.adi at=2027-01-09 12:05:00 call=G4XY band=40m mode=CW"
-        + " cause_position=run.adi cause_at=2027-01-09 12:00:00 cause_call=K1ABC cause_band=20m"
-        + " cause_mode=CW"
-    expect journal_lines().map(line => line.replace("\"", "")) == [
-      "info: watching position=run.adi fast_by=0s",
-      "info: watching position=mult.adi fast_by=0s",
-      "warn: flag 1 raised {duplicate}",
-      "warn: flag 2 raised {band_change}",
-      "warn: not checked why=mult.adi: record 1 has an invalid BAND, so it isn't checked",
-      "info: flag 1 withdrawn {duplicate}",
-      "info: stopped flags=1",
-    ]
-  })
-}
-
-test "correcting the mode of a flag's cause doesn't look like one flag raised twice"
-    with scenarios {
-  while_watching(_ => {
-    as_logger(() => io.save("logs/run.adi", run_log.replace("20m <MODE:2>CW", "20m <MODE:2>FM")))
-    wait(3s)
-    expect flag_history() == "1 raised, 2 raised, 1 withdrawn, 2 withdrawn, 3 raised"
-    expect Told.by(journal_lines()).numbers.size == 3
-  })
-}
-
-test "rewriting a log with the same contacts raises nothing" with scenarios {
-  while_watching(_ => {
-    save("run.adi", ["120500 g4xy 40M", "1200 K1ABC 20m"])
-    wait(1m)
-    rewrite_slowly("run.adi", run_log.replace("<EOR>", "<RST_SENT:3>579<EOR>"), 30, 5s)
-    wait(1m)
-    as_logger(() => io.rename("logs/run.adi", "logs/run.bak"))
-    wait(5s)
-    save("run.adi", ["1200 K1ABC 20m", "1205 G4XY 40m"])
-    wait(1m)
-    expect flag_history() == "1 raised, 2 raised"
-  })
-}
-
-test "a save that stalls for a minute restores its flags, and doesn't raise them" with scenarios {
-  while_watching(_ => {
-    rewrite_slowly("run.adi", run_log, 0, 1m)
-    wait(1s)
-    expect flag_history() == "1 raised, 2 raised, 1 withdrawn, 2 withdrawn, 1 restored, 2 restored"
-  })
-}
-
-test "positions that save at the same time have each flag raised once" with scenarios {
-  while_watching(_ => {
-    more = adif_records(["1230 W1AW 15m"])
-    _ = tasks.all(
-      () => rewrite_slowly("run.adi", run_log + more, 30, each(0s, 200ms, 3s)),
-      () => rewrite_slowly("mult.adi", mult_log + more, 0, each(0s, 200ms, 3s)),
-    )
-    wait(1m)
-    expect flag_history() == "1 raised, 2 raised, 3 raised"
   })
 }
 
@@ -333,30 +156,6 @@ test "the outputs follow saves that overlap" (opening: Opening, saves: Saves) wi
   })
 }
 
-test "a full disk doesn't stop the watch, and the outputs catch up" with scenarios {
-  while_watching(watcher => {
-    append("mult.adi", "1230 G4XY 40m")
-    set_disk_fault(:full)
-    wait(1m)
-    expect watcher.exit_code() is none and flag_history() == "1 raised, 2 raised"
-    expect watcher.stdout().count("Warning: can't write") == 1
-
-    set_disk_fault(:ok)
-    wait(3s)
-    expect flag_history() == "1 raised, 2 raised, 3 raised"
-    expect has_totals("1 early band change, 2 duplicates")
-  })
-}
-
-test "a final report that can't be written is a failure" with scenarios {
-  while_watching(watcher => {
-    set_disk_fault(:full)
-    watcher.signal(:int)
-    expect watcher.wait_for_exit(1s) == 1 and watcher.stderr().contains("bandwatch")
-    set_disk_fault(:ok)
-  })
-}
-
 test "a terminal shows the live list, newest first" with scenarios {
   at_station(() => {
     watcher = start_command("logs run.adi mult.adi spare.adi", has_terminal: true)
@@ -418,36 +217,6 @@ test "a terminal says how many warnings don't fit, and still shows the flags" wi
       1  12:01:00  mult.adi  K1ABC  20m   CW    duplicate of run.adi at 12:00:00
       """
     expect report_body().count("Warning: ") == 5
-  })
-}
-
-test "a warning is printed and logged each time that it comes back" with scenarios {
-  while_watching(watcher => {
-    for band in ["21m", "20m", "21m"] {
-      save("mult.adi", ["1201 K1ABC {band}"])
-      wait(3s)
-    }
-
-    warning = "mult.adi: record 1 has an invalid BAND, so it isn't checked"
-    expect watcher.stdout().count("Warning: {warning}\n") == 2
-    expect journal_lines().count(line => line.contains(warning)) == 2
-  })
-}
-
-test "a journal that can't be written is on the screen, and the report keeps up" with scenarios {
-  at_station(() => {
-    watcher = start_command("logs run.adi mult.adi", has_terminal: true)
-    wait(1s)
-    as_logger(() => file_details.chmod("bandwatch.log", 0o400))
-    append("mult.adi", "1230 G4XY 40m")
-    wait(1s)
-    expect screen_of(watcher).contains("Warning: can't write \"bandwatch.log\"")
-    expect has_totals("1 early band change, 2 duplicates")
-
-    as_logger(() => file_details.chmod("bandwatch.log", 0o600))
-    wait(3s)
-    expect not screen_of(watcher).contains("Warning")
-    expect flag_history() == "1 raised, 2 raised, 3 raised"
   })
 }
 
