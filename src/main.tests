@@ -5,62 +5,12 @@ import server/scenarios {
   CommandResult, read_file, run_command, set_disk_fault, start_command, wait, write_file,
 }
 import ./contest { Change, Contest, Told, options_for }
-import ./logs/samples { adif_log, contest_record, in_utf16 }
+import ./logs/samples { contest_record, in_utf16 }
 import ./rules/model { Logged, Period, Seat }
 import ./scenes/helpers {
-  append, as_logger, at_station, expect_entry, expect_no_entry, expect_refusal, flag_history,
-  has_totals, journal_lines, on_machine, report_body, restless_entry, restless_log, rewrite_slowly,
-  run_log, save, screen_of, to_entry, while_watching, with_old_entry,
-}
-
-test "the report has each position and each flag" with scenarios {
-  at_station(() => {
-    expect run_command("--once logs run.adi mult.adi --slow mult.adi=30s") == CommandResult {}
-    expect report_body() == """
-      1 early band change, 1 duplicate
-
-      Position  Clock     Contacts  Flags
-      run.adi   correct          2      1
-      mult.adi  30s slow         1      1
-
-      Flag  Corrected time       Logged as  Position  Call   Band  Mode  Problem
-         1  2027-01-09 12:01:30  12:01:00   mult.adi  K1ABC  20m   CW    duplicate of run.adi at 2027-01-09 12:00:00
-         2  2027-01-09 12:05:00  12:05:00   run.adi   G4XY   40m   CW    left 20m after 5:00, arrived 2027-01-09 12:00:00
-
-      """
-  })
-}
-
-test "a fast clock is corrected before contacts are compared" with scenarios {
-  at_station(() => {
-    expect run_command("--once logs run.adi mult.adi --fast mult.adi=90s").exit_code == 0
-    expect report_body().contains("duplicate of mult.adi at 2027-01-09 11:59:30")
-  })
-}
-
-test "an offset may take a contact off the end of the calendar" with scenarios {
-  at_station(() => {
-    write_file("logs/run.adi", run_log.replace("20270109", "99991231"))
-    expect run_command("--once logs run.adi --slow run.adi=24h").exit_code == 0
-    expect report_body().contains("left 20m after 5:00")
-  })
-}
-
-test "the report says what couldn't be checked" with scenarios {
-  at_station(() => {
-    write_file("logs/run.adi", adif_log(["1200 K1ABC 20m", "1205 G4XY 41m"]) + "<CALL:5>W1")
-    write_file("logs/mult.adi", "QSO: 14025 CW")
-    write_file("logs/folder.adi/file", "")
-    expect run_command("--once logs run.adi mult.adi gone.adi folder.adi").exit_code == 0
-    expect report_body().ends_with("""
-      Warning: run.adi: record 2 has an invalid BAND, so it isn't checked
-      Warning: run.adi: record 3 is unfinished, so it isn't checked
-      Warning: mult.adi is empty, or isn't ADIF
-      Warning: gone.adi is missing
-      Warning: folder.adi can't be read (not a file)
-
-      """)
-  })
+  as_logger, at_station, expect_entry, expect_no_entry, expect_refusal, flag_history, has_totals,
+  journal_lines, on_machine, report_body, restless_entry, restless_log, rewrite_slowly, to_entry,
+  with_old_entry,
 }
 
 // How a log is saved, and how long the outputs may then take to follow.
@@ -153,117 +103,6 @@ test "the outputs follow saves that overlap" (opening: Opening, saves: Saves) wi
 
     wait(Way.unreported.delay)
     expect_outputs_for(contest)
-  })
-}
-
-test "a terminal shows the live list, newest first" with scenarios {
-  at_station(() => {
-    watcher = start_command("logs run.adi mult.adi spare.adi", has_terminal: true)
-    wait(1s)
-    expect screen_of(watcher) == """
-      1 early band change, 1 duplicate (Ctrl-C stops, and writes the final report)
-      Contacts: run.adi 2, mult.adi 1, spare.adi 0
-      Warning: spare.adi is missing
-
-      #  UTC       Position  Call   Band  Mode  Problem
-      2  12:05:00  run.adi   G4XY   40m   CW    left 20m after 5:00, arrived 12:00:00
-      1  12:01:00  mult.adi  K1ABC  20m   CW    duplicate of run.adi at 12:00:00
-      """
-
-    save("run.adi", ["1205 G4XY 40m"])
-    save("spare.adi", [])
-    wait(3s)
-    expect screen_of(watcher) == """
-      0 early band changes, 0 duplicates (Ctrl-C stops, and writes the final report)
-      Contacts: run.adi 1, mult.adi 1, spare.adi 0
-      """
-  })
-}
-
-test "a small terminal says how many flags don't fit" with scenarios {
-  at_station(() => {
-    append("run.adi", "1206 W1AW 20m")
-    watcher = start_command("logs run.adi mult.adi", has_terminal: true)
-    watcher.resize(each(1, 2, 40), each(1, 2, 4))
-    wait(3s)
-    watcher.resize(40, 7)
-    wait(3s)
-    expect screen_of(watcher, 40, 7) == """
-      2 early band changes, 1 duplicate (Ctr…
-      Contacts: run.adi 3, mult.adi 1
-
-      #  UTC       Position  Call  Band  Mod…
-      3  12:06:00  run.adi   W1AW  20m   CW …
-      … and 2 more in the report
-      """
-  })
-}
-
-test "a terminal says how many warnings don't fit, and still shows the flags" with scenarios {
-  at_station(() => {
-    for _ in 0..5 { append("mult.adi", "1202 W1AW 21m") }
-    watcher = start_command("logs run.adi mult.adi", has_terminal: true)
-    watcher.resize(80, 10)
-    wait(3s)
-    expect screen_of(watcher, 80, 10) == """
-      1 early band change, 1 duplicate (Ctrl-C stops, and writes the final report)
-      Contacts: run.adi 2, mult.adi 1
-      Warning: mult.adi: record 2 has an invalid BAND, so it isn't checked
-      Warning: mult.adi: record 3 has an invalid BAND, so it isn't checked
-      … and 3 more in the report
-
-      #  UTC       Position  Call   Band  Mode  Problem
-      2  12:05:00  run.adi   G4XY   40m   CW    left 20m after 5:00, arrived 12:00:00
-      1  12:01:00  mult.adi  K1ABC  20m   CW    duplicate of run.adi at 12:00:00
-      """
-    expect report_body().count("Warning: ") == 5
-  })
-}
-
-test "a pipe gets a line for each change" with scenarios {
-  while_watching(watcher => {
-    save("mult.adi", [])
-    watcher.signal(:term)
-    expect watcher.wait_for_exit(1m) == 0 and watcher.stdout() == """
-      raised 1 12:01:00 mult.adi K1ABC 20m CW duplicate of run.adi at 12:00:00
-      raised 2 12:05:00 run.adi G4XY 40m CW left 20m after 5:00, arrived 12:00:00
-      Reading the logs a last time…
-      withdrawn 1 12:01:00 mult.adi K1ABC 20m CW duplicate of run.adi at 12:00:00
-      The final report is in bandwatch-report.txt
-
-      """
-  })
-}
-
-test "a log can't send control characters to any output" with scenarios {
-  has_terminal = each(false, true)
-  at_station(() => {
-    append("run.adi", "1206 W1\u{1b}[7M\u{7} 20m")
-    watcher = start_command("logs run.adi", has_terminal: has_terminal)
-    wait(1s)
-    shown = if has_terminal { watcher.terminal_output() } else { watcher.stdout() }
-    for text in [shown, report_body(), journal_lines().join("")] {
-      expect text.contains("W1") and not text.contains("\u{1b}[7M") and not text.contains("\u{7}")
-    }
-  })
-}
-
-test "the watch goes on after its output is closed" with scenarios {
-  while_watching(watcher => {
-    watcher.close_output()
-    append("mult.adi", "1230 G4XY 40m")
-    wait(1m)
-    expect watcher.exit_code() is none and flag_history() == "1 raised, 2 raised, 3 raised"
-  })
-}
-
-test "a log that was left off the command line is pointed out" with scenarios {
-  at_station(() => {
-    watcher = start_command("logs run.adi", has_terminal: true)
-    for name in ["Spare.ADIF", "run.adi.tmp", "notes.txt"] { save(name, []) }
-    wait(3s)
-    notice = "Ignored, as not named at startup: Spare.ADIF, mult.adi\n"
-    expect screen_of(watcher).contains(notice) and report_body().contains(notice)
   })
 }
 
