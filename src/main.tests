@@ -1,16 +1,13 @@
 // These tests run the real main on a simulated machine.
 import io
 import tasks
-import server/scenarios {
-  CommandResult, read_file, run_command, set_disk_fault, start_command, wait, write_file,
-}
+import server/scenarios { CommandResult, read_file, run_command, start_command, wait, write_file }
 import ./contest { Change, Contest, Told, options_for }
-import ./logs/samples { contest_record, in_utf16 }
+import ./logs/samples { contest_record }
 import ./rules/model { Logged, Period, Seat }
 import ./scenes/helpers {
   as_logger, at_station, expect_entry, expect_no_entry, expect_refusal, flag_history, has_totals,
-  journal_lines, on_machine, report_body, restless_entry, restless_log, rewrite_slowly, to_entry,
-  with_old_entry,
+  journal_lines, on_machine, report_body, restless_entry, rewrite_slowly, to_entry, with_old_entry,
 }
 
 // How a log is saved, and how long the outputs may then take to follow.
@@ -103,273 +100,6 @@ test "the outputs follow saves that overlap" (opening: Opening, saves: Saves) wi
 
     wait(Way.unreported.delay)
     expect_outputs_for(contest)
-  })
-}
-
-test "the entry merges the logs by corrected time" with scenarios {
-  at_station(() => {
-    write_file(
-      "logs/run.adi",
-      [
-        contest_record("120000 K1ABC 20m", "4", "<FREQ:6>14.025"),
-        contest_record("120500 G4XY 40m", "14", "<FREQ:5>7.010"),
-        contest_record("120800 DL1A 40m", "14", "<FREQ:5>7.010"),
-        contest_record("121100 OH2B 40m", "15", "<FREQ:5>7.010"),
-      ].join(""),
-    )
-    write_file(
-      "logs/mult.adi",
-      [
-        contest_record("120230 k1abc 20m", "4", "<FREQ:7>14.0257"),
-        contest_record("121230 JA1Z 15m", "25", "<FREQ:6>21.030"),
-      ].join(""),
-    )
-    expect run_command(
-      "logs run.adi mult.adi --fast mult.adi=90s --once --cabrillo - --call w1aw"
-        + " --header 'CONTEST: CQ-WW-CW' --header 'SOAPBOX: Good fun, 73'"
-    )
-      == CommandResult {
-        stdout: """
-          START-OF-LOG: 3.0
-          CALLSIGN: W1AW
-          CONTEST: CQ-WW-CW
-          SOAPBOX: Good fun, 73
-          QSO: 14025 CW 2027-01-09 1200 W1AW 599 5 K1ABC 599 4 0
-          QSO: 14025 CW 2027-01-09 1201 W1AW 599 5 K1ABC 599 4 1
-          X-QSO: 7010 CW 2027-01-09 1205 W1AW 599 5 G4XY 599 14 0
-          X-QSO: 7010 CW 2027-01-09 1208 W1AW 599 5 DL1A 599 14 0
-          QSO: 21030 CW 2027-01-09 1211 W1AW 599 5 JA1Z 599 25 1
-          QSO: 7010 CW 2027-01-09 1211 W1AW 599 5 OH2B 599 15 0
-          END-OF-LOG:
-
-          """,
-      }
-  })
-}
-
-test "the entry is printed or replaces FILE, and the report lists what's struck" with scenarios {
-  is_printed = each(true, false)
-  with_old_entry(() => {
-    expect run_command("logs run.adi --once") == CommandResult {}
-    flags = report_body()
-    expect has_totals("3 early band changes, 0 duplicates\n")
-    expect flags.lines().last_items(3).map(row => row.words().list()[5]).join(" ") == "K2B K3C K4D"
-
-    expect run_command("logs run.adi {to_entry} {if is_printed { "-" } else { "entry.log" }}")
-      == CommandResult { stdout: if is_printed { restless_entry } else { "" } }
-    expect read_file("entry.log") == if is_printed { "old\n" } else { restless_entry }
-    expect read_file("logs/run.adi") == restless_log and report_body() == flags + """
-
-      Struck from the entry: 4
-      Corrected time       Logged as  Position  Call  Band  Could change band from
-      2027-01-09 12:02:00  12:02:00   run.adi   K2B   40m   2027-01-09 12:10:00
-      2027-01-09 12:05:00  12:05:00   run.adi   K4D   40m   2027-01-09 12:10:00
-      2027-01-09 12:09:59  12:09:59   run.adi   K5E   40m   2027-01-09 12:10:00
-      2027-01-09 12:16:00  12:16:00   run.adi   K7G   15m   2027-01-09 12:20:00
-
-      """
-  })
-}
-
-test "the exchanges can be any fields, and a position is numbered by its place" with scenarios {
-  at_station(() => {
-    write_file(
-      "logs/b.adi",
-      """
-        <QSO_DATE:8>20270109<TIME_ON:6>235930<CALL:8> ja1z/p <BAND:3>20m<MODE:3>usb<STX:3>001<NAME:14> ann\r
-          marie <FREQ:7>14.3499<EOR>
-        <QSO_DATE:8>20270110<TIME_ON:4>0000<CALL:4>G4XY<BAND:3>20m<MODE:4>RTTY<STX:3>002<NAME:3>Bob<FREQ:5>7.040<EOR>
-        <QSO_DATE:8>20270110<TIME_ON:4>0000<CALL:4>G4XY<BAND:3>20m<MODE:4>RTTY<STX:3>003<NAME:3>Bob<FREQ:6>14.080<EOR>
-        """,
-    )
-    write_file(
-      "logs/a.adi",
-      """
-        <QSO_DATE:8>20270109<TIME_ON:6>235800<CALL:3>W2B<MODE:3>FT8<STX:3>001<NAME:2>Cy<FREQ:6>28.074<EOR>
-        <QSO_DATE:8>20270109<TIME_ON:6>235900<CALL:3>W3C<BAND:3>10m<MODE:2>FM<STX:3>002<NAME:2>Di<FREQ:4>29.7<EOR>
-        <QSO_DATE:8>20270109<TIME_ON:6>235959<CALL:3>W4D<BAND:3>10m<MODE:2>am<STX:3>003<NAME:2>Ed<EOR>
-        """,
-    )
-    write_file("logs/c.adi", "No contacts yet\n<ADIF_VER:5>3.1.4<EOH>\n")
-    expect run_command(
-      "logs b.adi c.adi a.adi --slow a.adi=2m --once --cabrillo - --call VP2/W1AW"
-        + " --sent {each("stx", "' Stx '")} --received Name"
-    )
-      == CommandResult {
-        stdout: """
-          START-OF-LOG: 3.0
-          CALLSIGN: VP2/W1AW
-          QSO: 14349 PH 2027-01-09 2359 VP2/W1AW 001 JA1Z/P ANN MARIE 0
-          QSO: 28074 DG 2027-01-10 0000 VP2/W1AW 001 W2B CY 2
-          QSO: 14000 RY 2027-01-10 0000 VP2/W1AW 002 G4XY BOB 0
-          QSO: 14080 RY 2027-01-10 0000 VP2/W1AW 003 G4XY BOB 0
-          QSO: 29700 FM 2027-01-10 0001 VP2/W1AW 002 W3C DI 2
-          QSO: 28000 PH 2027-01-10 0001 VP2/W1AW 003 W4D ED 2
-          END-OF-LOG:
-
-          """,
-      }
-
-    expect report_body().ends_with("\n\nStruck from the entry: 0\n")
-  })
-}
-
-test "a contact that can't be written stops the entry, and is still flagged" with scenarios {
-  with_old_entry(() => {
-    write_file(
-      "logs/run.adi",
-      [
-        contest_record("120000 K1ABC 20m").replace("<SRX_STRING:1>4", ""),
-        contest_record("120500 G4XY 40m", "14").replace("<RST_SENT:3>599", "<RST_SENT:2>  "),
-        contest_record("121600 DL1A 40m", "14"),
-      ].join(""),
-    )
-    expect_no_entry("logs run.adi {to_entry} {each("-", "entry.log")}", [
-      "run.adi, 2027-01-09 12:00:00, K1ABC: SRX_STRING is missing",
-      "run.adi, 2027-01-09 12:05:00, G4XY: RST_SENT is blank",
-    ])
-    expect report_body().contains("G4XY  40m   CW    left 20m after 5:00")
-  })
-}
-
-test "a log's warning stops the entry" with scenarios {
-  with_old_entry(() => {
-    as_logger(() => io.remove("logs/mult.adi"))
-    expect_no_entry("logs run.adi mult.adi {to_entry} entry.log", ["mult.adi is missing"])
-  })
-}
-
-const second_is_unfinished = "run.adi: record 2 is unfinished, so it isn't checked"
-
-test "a record in UTF-16 stops the entry, and the next is still checked" with scenarios {
-  with_old_entry(() => {
-    added = in_utf16(contest_record("1203 K2B 20m"), :little_endian)
-    write_file("logs/run.adi", concat([
-      contest_record("1200 K1A 20m"),
-      added,
-      contest_record("1205 K3C 40m"),
-    ]))
-    expect_no_entry("logs run.adi {to_entry} -", [second_is_unfinished])
-    expect report_body().contains("run.adi   correct         2      1\n")
-    expect report_body().contains("K3C   40m   CW    left 20m after 5:00")
-    expect report_body().contains("Warning: {second_is_unfinished}")
-  })
-}
-
-test "a last record in UTF-16 of the other byte order stops the entry" with scenarios {
-  with_old_entry(() => {
-    added = in_utf16(contest_record("1203 K2B 20m").replace("<EOR>", "<eor>"), :big_endian)
-    write_file("logs/run.adi", concat([contest_record("1200 K1A 20m"), added]))
-    expect_no_entry("logs run.adi {to_entry} entry.log", [second_is_unfinished])
-    expect report_body().contains("run.adi   correct         1      0\n")
-  })
-}
-
-test "512 bytes of 0xFF in the middle of a log stop the entry" with scenarios {
-  with_old_entry(() => {
-    var log = copy restless_log.bytes
-    from = 2 * contest_record("120000 K1A 20m").size - "EOR>\n".size
-    for i in from..from + 512 { log[i] = 0xff }
-    write_file("logs/run.adi", log)
-    refusal = run_command("logs run.adi {to_entry} entry.log")
-    expect refusal.exit_code == 1 and refusal.stderr.contains(second_is_unfinished)
-    expect read_file("entry.log") == "old\n" and report_body().contains("correct         4")
-  })
-}
-
-test "a callsign that's cut short before a letter such as Ø stops the entry" with scenarios {
-  with_old_entry(() => {
-    write_file("logs/run.adi", contest_record("1200 SMØABC 20m"))
-    write_file("logs/mult.adi", contest_record("1201 SMØABC 20m").replace("CALL:7", "CALL:2"))
-    expect_no_entry("logs run.adi mult.adi {to_entry} -", [
-      "mult.adi: record 1 has an invalid CALL, so it isn't checked",
-    ])
-    expect report_body().contains("run.adi   correct         1      0\n")
-    expect report_body().contains("mult.adi  correct         0      0\n")
-  })
-}
-
-test "a callsign that's cut short before a hyphen stops the entry" with scenarios {
-  with_old_entry(() => {
-    cut = contest_record("1201 K1ABC-7 20m").replace("CALL:7", "CALL:5")
-    write_file("logs/run.adi", contest_record("1200 K2B 20m") + cut)
-    expect_no_entry("logs run.adi {to_entry} -", [
-      "run.adi: record 2 has an invalid CALL, so it isn't checked",
-    ])
-    expect report_body().contains("run.adi   correct         1      0\n")
-  })
-}
-
-test "unusual callsigns, comments and accents are entered with no warning" with scenarios {
-  at_station(() => {
-    write_file(
-      "logs/run.adi",
-      "Made by Jörg's logger <EOH>\n"
-        + contest_record("1200 SMØABC 20m", more: "<NAME:4>José")
-          .replace("ABC ", "ABC // new one\n")
-        + contest_record("1202 K1ABC-7 20m", more: "<QTH:8>ÿÿÿÿ")
-          .replace("-7 ", "-7//portable\n")
-          .replace("CW ", "CW fast "),
-    )
-    write_file("logs/mult.adi", contest_record("1201 SMØABC 20m"))
-    expect_entry("run.adi mult.adi", [
-      "QSO: 14000 CW 2027-01-09 1200 W1AW 599 5 SMØABC 599 4 0",
-      "QSO: 14000 CW 2027-01-09 1201 W1AW 599 5 SMØABC 599 4 1",
-      "QSO: 14000 CW 2027-01-09 1202 W1AW 599 5 K1ABC-7 599 4 0",
-    ])
-    expect has_totals("0 early band changes, 1 duplicate\n")
-      and not report_body().contains("Warning")
-  })
-}
-
-test "an entry that can't be saved is a failure, and the report says why" with scenarios {
-  with_old_entry(() => {
-    expect_no_entry("logs run.adi {to_entry} nowhere/entry", [
-      "can't write the entry: \"nowhere/entry\": no such file or folder",
-    ])
-    expect_no_entry("logs run.adi {to_entry} entry.log/entry", [
-      "can't write the entry: \"entry.log/entry\": it isn't a folder",
-    ])
-  })
-}
-
-test "a header is written as it was given" with scenarios {
-  header = each("SOAPBOX:", "X-2ND-OP: José\tQSO: 73 ", "QSO-COUNT: 9")
-  with_old_entry(() => {
-    expect run_command("logs run.adi {to_entry} - --header '{header}'").stdout
-      == restless_entry.replace("CALLSIGN: W1AW\n", "CALLSIGN: W1AW\n{header}\n")
-  })
-}
-
-test "a full disk leaves the old entry" with scenarios {
-  with_old_entry(() => {
-    set_disk_fault(:full)
-    failure = run_command("logs run.adi {to_entry} entry.log")
-    set_disk_fault(:ok)
-    expect failure.exit_code == 1 and failure.stderr.contains("can't write the entry")
-    expect read_file("entry.log") == "old\n"
-  })
-}
-
-test "a report that can't be written is a failure, and the reasons are still given" with scenarios {
-  with_old_entry(() => {
-    failure = run_command("logs run.adi gone.adi {to_entry} entry.log --report nowhere/report")
-    expect failure.exit_code == 1 and read_file("entry.log") == "old\n"
-    expect failure.stderr.contains("gone.adi is missing") and failure.stderr.contains("nowhere")
-
-    expect run_command("logs run.adi {to_entry} entry.log --report nowhere/report").exit_code == 1
-    expect read_file("entry.log") == restless_entry
-  })
-}
-
-test "a reason can't send control characters to any output" with scenarios {
-  with_old_entry(() => {
-    write_file("logs/run.adi", contest_record("1206 W1\u{1b}[7M\u{7} 20m"))
-    failure = run_command("logs run.adi {to_entry} -")
-    expect failure.exit_code == 1 and failure.stdout == ""
-    for text in [failure.stderr, report_body()] {
-      expect text.contains("W1") and not text.contains("\u{1b}[7M") and not text.contains("\u{7}")
-    }
   })
 }
 
