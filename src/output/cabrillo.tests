@@ -2,16 +2,12 @@ import io
 import system { Disks, FakeDisk }
 import time
 import unix { FakeWatch }
+import ../logs/samples { sprint_record }
 import ../watch/position_log { Position }
 
 with Fs, Disk, Disks, FileInfo, FileControl = FakeDisk.new(), Watch = FakeWatch.new()
 
 const plain_form = Form { call: "W1AW", headers: [], sent: ["STX"], received: ["NAME", "QTH"] }
-
-fn record(time: Str = "120000", call: Str = "K1A", mode: Str = "CW", name: Str = "Ann") -> Text {
-  "<QSO_DATE:8>20270109<TIME_ON:6>{time}<CALL:{call.size}>{call}<BAND:3>20m"
-    + "<MODE:{mode.size}>{mode}<STX:1>1<NAME:{name.size}>{name}<QTH:2>ny<EOR>\n"
-}
 
 fn draft_of(log: Str, fast_by: Duration = 0s, form: Form = plain_form) -> Draft {
   io.make_folders("logs") catch _ { panic("the disk works") }
@@ -33,38 +29,38 @@ test "the headers come in order, even with no contacts" {
 }
 
 test "a contact's text is in capitals, with single spaces" {
-  log = record(call: " k1a/p\n", name: "\tzoë\r\n\u{b}\u{85}\u{a0}\u{2028} ann ")
+  log = sprint_record(call: " k1a/p\n", name: "\tzoë\r\n\u{b}\u{85}\u{a0}\u{2028} ann ")
   expect draft_of(log).lines[2] == "QSO: 14000 CW 2027-01-09 1200 W1AW 1 K1A/P ZOË ANN NY 0"
 }
 
 test "each mode has its code" {
   modes = ["cw", "FM", "SSB", "usb", "LSB", "am", "rtty", "FT8", "PH", "RY"]
-  lines = draft_of(modes.map(mode => record(mode: mode)).join("")).lines
+  lines = draft_of(modes.map(mode => sprint_record(mode: mode)).join("")).lines
   expect lines[2..12].map(line => line.words().list()[2]).join(" ")
     == "CW FM PH PH PH PH RY DG DG DG"
 }
 
 test "the time is corrected, and then its seconds are dropped" {
-  expect draft_of(record("000059"), 59s).lines[2].contains(" 2027-01-09 0000 ")
-  expect draft_of(record("000059"), 59.5s).lines[2].contains(" 2027-01-08 2359 ")
+  expect draft_of(sprint_record("000059"), 59s).lines[2].contains(" 2027-01-09 0000 ")
+  expect draft_of(sprint_record("000059"), 59.5s).lines[2].contains(" 2027-01-08 2359 ")
 }
 
 test "a FREQ with a wrong length gives the band's lower edge" {
-  expect draft_of("<FREQ:6>14.025{record()}").lines[2].starts_with("QSO: 14025 ")
-  expect draft_of("<FREQ:5>14.025{record()}").lines[2].starts_with("QSO: 14000 ")
+  expect draft_of("<FREQ:6>14.025{sprint_record()}").lines[2].starts_with("QSO: 14025 ")
+  expect draft_of("<FREQ:5>14.025{sprint_record()}").lines[2].starts_with("QSO: 14000 ")
 }
 
 test "contacts that differ only in their exchanges keep their own, in the log's order" {
-  log = record("120100", name: "c") + record(name: "a") + record(name: "b")
+  log = sprint_record("120100", name: "c") + sprint_record(name: "a") + sprint_record(name: "b")
   expect draft_of(log).lines[2..5].map(line => line.words().list()[8]).join("") == "ABC"
 }
 
 test "every reason is given, with the time as it was logged" {
-  log = record(call: "k1\u{a0}a", name: " ").replace("<STX:1>1", "")
-    + record("120100")
-    + record("120200", name: "a\u{1b}b").replace("<QTH:2>", "<QTH:1>")
-    + record("120300", call: "K\u{7}").replace("<EOR>", "<STX:1>2<EOR>")
-    + record("250000")
+  log = sprint_record(call: "k1\u{a0}a", name: " ").replace("<STX:1>1", "")
+    + sprint_record("120100")
+    + sprint_record("120200", name: "a\u{1b}b").replace("<QTH:2>", "<QTH:1>")
+    + sprint_record("120300", call: "K\u{7}").replace("<EOR>", "<STX:1>2<EOR>")
+    + sprint_record("250000")
   expect reasons_for(log, 1h) == [
     "run.adi: record 5 has an invalid TIME_ON, so it isn't checked",
     "run.adi, 2027-01-09 12:00:00, K1\u{a0}A: CALL has white space inside",
@@ -79,12 +75,12 @@ test "every reason is given, with the time as it was logged" {
 
 test "a field may be in both exchanges, and is then one reason" {
   form = Form { ..plain_form, sent: ["NAME"], received: ["NAME"] }
-  expect draft_of(record(), form: form).lines[2].ends_with(" W1AW ANN K1A ANN 0")
-  expect reasons_for(record(name: ""), form: form).size == 1
+  expect draft_of(sprint_record(), form: form).lines[2].ends_with(" W1AW ANN K1A ANN 0")
+  expect reasons_for(sprint_record(name: ""), form: form).size == 1
 }
 
 test "a struck contact has to be complete too" {
-  expect reasons_for(record() + record("120100", name: "").replace("20m", "40m"))
+  expect reasons_for(sprint_record() + sprint_record("120100", name: "").replace("20m", "40m"))
     == ["run.adi, 2027-01-09 12:01:00, K1A: NAME is blank"]
 }
 
@@ -94,7 +90,7 @@ const from_noon = Form {
 }
 
 test "a contact outside the contest keeps its place, and isn't claimed or struck" {
-  draft = draft_of(record("120030") + record("120029"), 30s, from_noon)
+  draft = draft_of(sprint_record("120030") + sprint_record("120029"), 30s, from_noon)
   expect draft.struck.is_empty()
     and draft.lines[2..4] == [
       "X-QSO: 14000 CW 2027-01-09 1159 W1AW 1 K1A ANN NY 0",
@@ -103,14 +99,14 @@ test "a contact outside the contest keeps its place, and isn't claimed or struck
 }
 
 test "a contact outside the contest has to be complete too" {
-  expect reasons_for(record("115959", name: ""), form: from_noon)
+  expect reasons_for(sprint_record("115959", name: ""), form: from_noon)
     == ["run.adi, 2027-01-09 11:59:59, K1A: NAME is blank"]
 }
 
 test "whatever a contact holds, it's on one line or there's no entry" (call: Text, name: Text) {
   set_time_limit(120s)
   gap = each("", " ", "\n", "\r", "\u{1c}", "\u{2029}")
-  log = record(call: "K{call}", name: "a{gap}{name}z")
+  log = sprint_record(call: "K{call}", name: "a{gap}{name}z")
   draft = draft_of(log) catch e {
     expect not e.reasons.is_empty()
     return

@@ -1,10 +1,9 @@
-fn record(call: Str) -> Text {
-  "<CALL:1>{call}<QSO_DATE:8>20270109<TIME_ON:4>1200<BAND:3>20m<MODE:2>CW<EOR>"
-}
+import ../logs/samples { adif_record }
 
 // A file with a contact for each word of `calls`.
 fn file(calls: Str, tail: Str = "") -> Reading {
-  :parsed(adif.parse("<EOH>" + calls.words().map(call => record(call)).join("") + tail))
+  records = calls.words().map(call => adif_record("1200", call, "20m"))
+  :parsed(adif.parse("<EOH>" + records.join("") + tail))
 }
 
 fn PositionLog.calls(self) -> Text { @contacts.map(contact => contact.entry.call).join(" ") }
@@ -75,8 +74,8 @@ test "a log that can't be read keeps its contacts" {
 test "a corrected callsign, date, time, band or mode takes effect" {
   now = Clock.monotonic()
   (wrong, right) =
-    each((">A<", ">B<"), ("0109", "0110"), ("1200", "1201"), ("20m", "40m"), ("CW", "FM"))
-  corrected = adif.parse(record("A").replace(wrong, right))
+    each((">A ", ">B "), ("0109", "0110"), ("1200", "1201"), ("20m", "40m"), ("CW", "FM"))
+  corrected = adif.parse(adif_record("1200", "A", "20m").replace(wrong, right))
 
   var log = log_of("A", now)
   expect log.offer(:parsed(corrected), true, now) == :read_again_at(now + 2s)
