@@ -1,17 +1,7 @@
 #!/bin/sh
 # Watches 120,000 contacts, several times what the busiest station makes in a contest.
 set -eu
-
-# wait_for TOTALS: waits up to a minute for the report to have TOTALS.
-wait_for() {
-  for _ in $(seq 600); do
-    if grep -qsx "$1" bandwatch-report.txt; then return; fi
-    sleep 0.1
-  done
-  echo "never reported: $1"
-  head bandwatch-report.txt
-  exit 1
-}
+. "$(dirname "$0")/helpers.sh"
 
 # Each position makes 20,000 contacts, four seconds apart, and changes band after every 100 of them.
 # That's 199 early changes each. Positions 1 and 2 work the same stations.
@@ -49,11 +39,11 @@ test "$(grep -c '_STRING is missing$' once.txt)" = 240000
 "$PROGRAM" logs 1.adi 2.adi 3.adi 4.adi 5.adi 6.adi > /dev/null &
 watcher=$!
 trap 'kill $watcher 2> /dev/null || true' EXIT
-wait_for '1,194 early band changes, 20,000 duplicates'
+wait_for bandwatch-report.txt '^1,194 early band changes, 20,000 duplicates$' 60
 
 head -n 10000 logs/1.adi > logs/half
 mv logs/half logs/1.adi
-wait_for '1,094 early band changes, 10,000 duplicates'
+wait_for bandwatch-report.txt '^1,094 early band changes, 10,000 duplicates$' 60
 
 kill -TERM $watcher
 wait $watcher

@@ -1,6 +1,7 @@
 #!/bin/sh
 # Stops the watcher during a save, after a second program has touched the log.
 set -eu
+. "$(dirname "$0")/helpers.sh"
 
 first='<CALL:3>K1A<QSO_DATE:8>20270109<TIME_ON:4>1200<BAND:3>20m<MODE:2>CW<EOR>'
 second='<CALL:3>K2B<QSO_DATE:8>20270109<TIME_ON:4>1205<BAND:3>40m<MODE:2>CW<EOR>'
@@ -10,10 +11,7 @@ echo "$first$second" > logs/run.adi
 "$PROGRAM" logs run.adi > /dev/null &
 watcher=$!
 trap 'kill $watcher 2> /dev/null || true' EXIT
-for _ in $(seq 300); do
-  if [ -e bandwatch-report.txt ]; then break; fi
-  sleep 0.1
-done
+wait_for bandwatch-report.txt '^Interim report'
 
 {
   echo "$first"

@@ -1,16 +1,7 @@
 #!/bin/sh
 # Sends the screen to a pipe that nobody reads, as `| less` does. A terminal after Ctrl-S is alike.
 set -eu
-
-# wait_for FILE TEXT: waits up to 30 seconds for FILE to have TEXT.
-wait_for() {
-  for _ in $(seq 300); do
-    if grep -qs "$2" "$1"; then return; fi
-    sleep 0.1
-  done
-  echo "$1 never had: $2"
-  exit 1
-}
+. "$(dirname "$0")/helpers.sh"
 
 # Their flags are more than a pipe holds.
 mkdir logs

@@ -1,17 +1,7 @@
 #!/bin/sh
 # Runs the built program on real files, saved in the ways that logging programs save them.
 set -eu
-
-# wait_for TEXT: waits up to 30 seconds for the journal to have TEXT.
-wait_for() {
-  for _ in $(seq 300); do
-    if grep -qs "$1" bandwatch.log; then return; fi
-    sleep 0.1
-  done
-  echo "never logged: $1"
-  cat bandwatch.log
-  exit 1
-}
+. "$(dirname "$0")/helpers.sh"
 
 # contact HHMM CALL BAND
 contact() {
@@ -24,15 +14,15 @@ contact 1200 K1ABC 20m > logs/run.adi
 "$PROGRAM" logs run.adi mult.adi pipe.adi --fast mult.adi=90s > screen.txt &
 watcher=$!
 trap 'kill $watcher 2> /dev/null || true' EXIT
-wait_for 'mult.adi is missing'
-wait_for 'pipe.adi .* (not a file)'
+wait_for bandwatch.log 'mult.adi is missing'
+wait_for bandwatch.log 'pipe.adi .* (not a file)'
 
 # One program appends, and another keeps its log open.
 contact 1205 G4XY 40m >> logs/run.adi
-wait_for 'flag 1 raised rule="band_change" position="run.adi"'
+wait_for bandwatch.log 'flag 1 raised rule="band_change" position="run.adi"'
 exec 3> logs/mult.adi
 contact 1202 ' k1abc' 20m >&3
-wait_for 'flag 2 raised rule="duplicate" position="mult.adi" at="2027-01-09 12:00:30"'
+wait_for bandwatch.log 'flag 2 raised rule="duplicate" position="mult.adi" at="2027-01-09 12:00:30"'
 exec 3>&-
 
 # A slow rewrite in place, with temporary copies beside it, adds one contact.
@@ -43,14 +33,14 @@ for copy in run.adi.tmp run.adi~ .run.adi 'run (1).adi' run2.adi; do cp logs/run
   contact 1205 G4XY 40m
   contact 1207 W1AW 15m
 } > logs/run.adi
-wait_for 'flag 3 raised rule="band_change"'
+wait_for bandwatch.log 'flag 3 raised rule="band_change"'
 if grep withdrawn bandwatch.log; then exit 1; fi
 
 # A save by rename deletes the first contact, on which two flags depended.
 grep -v K1ABC logs/run.adi > logs/run.new
 mv logs/run.new logs/run.adi
-wait_for 'flag 1 withdrawn'
-wait_for 'flag 2 withdrawn'
+wait_for bandwatch.log 'flag 1 withdrawn'
+wait_for bandwatch.log 'flag 2 withdrawn'
 
 kill -TERM $watcher
 wait $watcher
