@@ -3,7 +3,8 @@ import server/scenarios { CommandResult, read_file, run_command, start_command, 
 import ../logs/samples { adif_log, contest_record }
 import ../rules/model { Logged }
 import ./helpers {
-  at_station, expect_refusal, journal_lines, mult_log, on_machine, report_body, run_log, to_entry,
+  all_files, at_station, expect_refusal, journal_lines, mult_log, on_machine, report_body, run_log,
+  to_entry,
 }
 
 test "the help says that the entry's - is standard output" with scenarios {
@@ -43,8 +44,11 @@ test "a mistake on the command line is refused" with scenarios {
 
 test "the folder has to be there" with scenarios {
   at_station(() => {
-    expect run_command("nowhere run.adi{each("", " --once")}")
+    write_file("entry.log", "old\n")
+    before = all_files()
+    expect run_command("nowhere run.adi {each("", "--once", "{to_entry} entry.log")}")
       == CommandResult { exit_code: 1, stderr: "bandwatch: \"nowhere\": no such file or folder\n" }
+    expect all_files() == before
   })
 }
 

@@ -1,10 +1,10 @@
 // What the Cabrillo entry says.
 import server/scenarios { CommandResult, read_file, run_command, write_file }
-import ../logs/samples { contest_record }
+import ../logs/samples { adif_record, contest_record }
 import ../rules/model { Logged }
 import ./helpers {
-  at_station, expect_entry, has_totals, report_body, restless_entry, restless_log, to_entry,
-  with_old_entry,
+  at_station, expect_entry, has_totals, on_machine, report_body, restless_entry, restless_log,
+  to_entry, with_old_entry,
 }
 
 test "the entry merges the logs by corrected time" with scenarios {
@@ -142,5 +142,47 @@ test "unusual callsigns, comments and accents are entered with no warning" with 
     ])
     expect has_totals("0 early band changes, 1 duplicate\n")
       and not report_body().contains("Warning")
+  })
+}
+
+test "duplicates are entered, and a log that wasn't named or a temporary copy isn't"
+    with scenarios {
+  exchanges = "<RST_SENT:2>59<STX_STRING:1>5<RST_RCVD:2>59<SRX_STRING:1>4"
+  on_machine(() => {
+    write_file(
+      "logs/run.adi",
+      adif_record("1200", "K1ABC", "20m", "USB", exchanges) + contest_record("1203 K1ABC 20m"),
+    )
+    write_file("logs/mult.adi", adif_record("1200", " k1abc ", "20m", "SSB", exchanges))
+    write_file("logs/third.adi", adif_record("1204", "K1ABC", "20m", "lsb", exchanges))
+    write_file("logs/spare.adi", adif_record("1159", "K1ABC", "20m", "SSB", exchanges))
+    write_file("logs/run.adi.tmp", contest_record("1201 K9Z 40m"))
+    expect_entry("run.adi mult.adi third.adi", [
+      "QSO: 14000 PH 2027-01-09 1200 W1AW 59 5 K1ABC 59 4 1",
+      "QSO: 14000 PH 2027-01-09 1200 W1AW 59 5 K1ABC 59 4 0",
+      "QSO: 14000 CW 2027-01-09 1203 W1AW 599 5 K1ABC 599 4 0",
+      "QSO: 14000 PH 2027-01-09 1204 W1AW 59 5 K1ABC 59 4 2",
+    ])
+    expect has_totals("0 early band changes, 2 duplicates\n")
+    expect report_body().count("duplicate of mult.adi at 2027-01-09 12:00:00\n") == 2
+    expect report_body().contains("\nIgnored, as not named at startup: spare.adi\n")
+  })
+}
+
+test "joined logs, a tag in a comment and a / after an exchange give no warning" with scenarios {
+  on_machine(() => {
+    write_file(
+      "logs/run.adi",
+      "First half <EOH>\n"
+        + contest_record("1200 K1A 20m", more: "<COMMENT:9>tnx <EOR><CALL:3>K1A")
+        + "Second half <EOH>\n"
+        + contest_record("1201 K2B 20m", "14", more: "/"),
+    )
+    expect_entry("run.adi", [
+      "QSO: 14000 CW 2027-01-09 1200 W1AW 599 5 K1A 599 4 0",
+      "QSO: 14000 CW 2027-01-09 1201 W1AW 599 5 K2B 599 14 0",
+    ])
+    expect has_totals("0 early band changes, 0 duplicates\n")
+    expect not report_body().contains("Warning")
   })
 }

@@ -195,3 +195,33 @@ test "any minute that exists can be given" with scenarios {
       == CommandResult { stdout: restless_entry }
   })
 }
+
+test "a warm-up contact causes a flag, but doesn't start the entry's ten minutes" with scenarios {
+  at_station(() => {
+    inside = ["0000 K2B 20m", "000959 K3C 40m", "0010 K4D 40m"].map(each => contest_record(each))
+    write_file(
+      "logs/run.adi",
+      contest_record("2358 K1A 40m") + inside.join("").replace("20270109", "20270110"),
+    )
+    expect_entry("run.adi --start 2027-01-10T00:00", [
+      "X-QSO: 7000 CW 2027-01-09 2358 W1AW 599 5 K1A 599 4 0",
+      "QSO: 14000 CW 2027-01-10 0000 W1AW 599 5 K2B 599 4 0",
+      "X-QSO: 7000 CW 2027-01-10 0009 W1AW 599 5 K3C 599 4 0",
+      "QSO: 7000 CW 2027-01-10 0010 W1AW 599 5 K4D 599 4 0",
+    ])
+    expect report_body().ends_with("""
+      Flag  Corrected time       Logged as  Position  Call  Band  Mode  Problem
+         1  2027-01-10 00:00:00  00:00:00   run.adi   K2B   20m   CW    left 40m after 2:00, arrived 2027-01-09 23:58:00
+         2  2027-01-10 00:09:59  00:09:59   run.adi   K3C   40m   CW    left 20m after 9:59, arrived 2027-01-10 00:00:00
+
+      Struck from the entry: 1
+      Corrected time       Logged as  Position  Call  Band  Could change band from
+      2027-01-10 00:09:59  00:09:59   run.adi   K3C   40m   2027-01-10 00:10:00
+
+      Outside the contest: 1
+      Corrected time       Logged as  Position  Call  Band
+      2027-01-09 23:58:00  23:58:00   run.adi   K1A   40m
+
+      """)
+  })
+}

@@ -94,6 +94,26 @@ test "a callsign that's cut short before a hyphen stops the entry" with scenario
   })
 }
 
+test "wrong lengths and a lost <EOR> each give their own reason" with scenarios {
+  with_old_entry(() => {
+    write_file(
+      "logs/run.adi",
+      [
+        contest_record("1200 K1A 20m").replace("K1A ", "K1A/"),
+        contest_record("1201 K2B 20m", "EU", more: "-005"),
+        contest_record("1202 K3C 20m").replace("<EOR>", ""),
+        contest_record("1202 K4D 20m"),
+      ].join(""),
+    )
+    expect_no_entry("logs run.adi {to_entry} -", [
+      "run.adi: record 1 has an invalid CALL, so it isn't checked",
+      "run.adi: record 3 has more than one CALL, so it isn't checked",
+      "run.adi, 2027-01-09 12:01:00, K2B: SRX_STRING has a wrong length",
+    ])
+    expect report_body().contains("run.adi   correct         1      0\n")
+  })
+}
+
 test "a reason can't send control characters to any output" with scenarios {
   with_old_entry(() => {
     write_file("logs/run.adi", contest_record("1206 W1\u{1b}[7M\u{7} 20m"))

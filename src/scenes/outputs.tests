@@ -97,3 +97,45 @@ test "an output that can't be written is found at the start" with scenarios {
     expect failure.exit_code == 1 and failure.stderr.contains("nowhere/file")
   })
 }
+
+test "of two mistakes in the paths, the same one is always reported" with scenarios {
+  set_time_limit(120s)
+  logs = "logs run.adi a.txt b.txt link.adi --once"
+  entry = "--call W1AW --cabrillo"
+  to_missing = "--report and --log can't be links to a missing file"
+  new_files = "--report and --log can't be new files in FOLDER while a LOG links to a missing file"
+  cases: List<(Text, Text)> = [
+    // The entry's come first.
+    ("--report logs/run.adi {entry} out --log out", "--cabrillo and --log have to differ"),
+    ("--report out {entry} out --log out", "--cabrillo and --report have to differ"),
+    ("--report dangling {entry} dangling", "--cabrillo can't be a link to a missing file"),
+    ("--report logs/a.txt {entry} logs/a.txt", "--cabrillo and --report have to differ"),
+    ("--report new.adi {entry} logs/b.txt", "--cabrillo can't be one of the LOGs"),
+
+    // The report and the journal go through each check together.
+    ("--report new.adi --log logs/run.adi", "--report can't be an .adi or .adif file"),
+    ("--report dangling --log new.adi", "--log can't be an .adi or .adif file"),
+    ("--report logs/a.txt --log dangling", to_missing),
+    ("--report dangling --log dangling", to_missing),
+    ("--report out --log logs/../out", "--report and --log have to differ"),
+    ("--report logs/a.txt --log logs/a.txt", "--report and --log have to differ"),
+
+    // The LOGs are taken in turn.
+    ("--report logs/b.txt --log logs/a.txt", "--log can't be one of the LOGs"),
+    ("--report logs/new --log logs/b.txt", "--log can't be one of the LOGs"),
+    ("--log logs/new", new_files),
+    ("c.txt --report logs/c.txt", new_files),
+
+    // Two LOGs that are one file come last.
+    ("twin.adi --report logs/new", new_files),
+  ]
+  at_station(() => {
+    as_logger(() => {
+      file_details.make_symlink("nothing", "dangling")
+      file_details.make_symlink("later", "logs/link.adi")
+      file_details.make_hard_link("logs/run.adi", "logs/twin.adi")
+    })
+
+    for (more, message) in cases { expect_refusal("{logs} {more}", message) }
+  })
+}

@@ -53,3 +53,20 @@ test "the report says what couldn't be checked" with scenarios {
       """)
   })
 }
+
+test "the contacts on each side of a bad record are still compared" with scenarios {
+  at_station(() => {
+    write_file("logs/run.adi", adif_log(["1200 K1A 20m", "1205 K2B 41m", "1206 K3C 40m"]))
+    write_file("logs/mult.adi", "QSO: 14025 CW 2027-01-09 1200 W1AW 599 5 K1A 599 4\n")
+    expect run_command("logs run.adi mult.adi gone.adi --once") == CommandResult {}
+    expect report_body().ends_with("""
+      Warning: run.adi: record 2 has an invalid BAND, so it isn't checked
+      Warning: mult.adi is empty, or isn't ADIF
+      Warning: gone.adi is missing
+
+      Flag  Corrected time       Logged as  Position  Call  Band  Mode  Problem
+         1  2027-01-09 12:06:00  12:06:00   run.adi   K3C   40m   CW    left 20m after 6:00, arrived 2027-01-09 12:00:00
+
+      """)
+  })
+}
