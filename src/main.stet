@@ -10,9 +10,9 @@ import system
 import ./options { Options }
 import ./output/cabrillo { Draft, Form, NoEntry }
 import ./output/report
+import ./paths/log_paths { leaves_folder, logs_clash }
 import ./rules/board { Board }
 import ./session { Outputs }
-import ./watch/links { leaves_folder }
 import ./watch/log_folder { LogFolder, log_path }
 import ./watch/overlap { is_dangling_link, is_named_like_log, may_create_target, would_overwrite }
 
@@ -109,21 +109,6 @@ fn clash(outputs: Outputs, folder: Path, logs: [Text]) -> LogLine? {
         or may_create_target(outputs.journal, log, folder) {
       return "--report and --log can't be new files in FOLDER while a LOG links to a missing file"
     }
-  }
-
-  none
-}
-
-// One file under two names would have each of its contacts counted twice.
-fn logs_clash(folder: Path, logs: [Text]) -> LogLine? {
-  var found = List<(Text, io.Stat)>()
-  for name in logs {
-    stat = io.stat(log_path(folder, name)) else continue
-    if found.first_where(((_, other)) => other.is_same_file(stat)) is some((earlier, _)) {
-      return "the LOGs {earlier} and {name} are the same file"
-    }
-
-    found.push((name, stat))
   }
 
   none
