@@ -11,10 +11,10 @@ import ./options { Options }
 import ./output/cabrillo { Draft, Form, NoEntry }
 import ./output/report
 import ./paths/log_paths { leaves_folder, logs_clash }
+import ./paths/output_paths { Outputs, clash, entry_clash, protect_logs }
 import ./rules/board { Board }
-import ./session { Outputs }
+import ./session
 import ./watch/log_folder { LogFolder, log_path }
-import ./watch/overlap { is_dangling_link, is_named_like_log, may_create_target, would_overwrite }
 
 // Enough for the last saves to settle, and for the report to be written.
 const time_to_stop = 1m
@@ -60,110 +60,21 @@ claim before io.append_lines(path, _, _, _) {
 // Nothing that's named like a log is ever written, whether or not it's one of the LOGs.
 
 claim before io.save(path, _, _) {
-  any is_named_like_log(output) returned false { identical(path, output) }
+  any output_paths.is_named_like_log(output) returned false { identical(path, output) }
 }
 
 claim before io.append_lines(path, _, _, _) {
-  any is_named_like_log(output) returned false { identical(path, output) }
+  any output_paths.is_named_like_log(output) returned false { identical(path, output) }
 }
 
 // A link may be made at any time, so each save compares its output with the logs afresh.
 
 claim before io.save(path, _, _) inside session.Session.save, check_once {
-  any LogFolder.protect_from(_, output) returned _ { identical(path, output) }
+  any protect_logs(_, output) returned _ { identical(path, output) }
 }
 
 claim before io.append_lines(path, _, _, _) inside session.Session.save {
-  any LogFolder.protect_from(_, output) returned _ { identical(path, output) }
-}
-
-fn clash(outputs: Outputs, folder: Path, logs: [Text]) -> LogLine? {
-  claim if succeeds and result is none {
-    every name in logs {
-      would_overwrite(outputs.report, log_path(folder, name)) returned false
-        and would_overwrite(outputs.journal, log_path(folder, name)) returned false
-    }
-  }
-
-  // These come first, so that a path which can't be looked up gets the same answer.
-  if is_named_like_log(outputs.report) {
-    return why_misnamed("--report", outputs.report, folder, logs)
-  }
-
-  if is_named_like_log(outputs.journal) {
-    return why_misnamed("--log", outputs.journal, folder, logs)
-  }
-
-  // Such a link could lead to a log that its position hasn't created yet.
-  if is_dangling_link(outputs.report) or is_dangling_link(outputs.journal) {
-    return "--report and --log can't be links to a missing file"
-  }
-
-  if would_overwrite(outputs.report, outputs.journal) { return "--report and --log have to differ" }
-  for name in logs {
-    log = log_path(folder, name)
-    if would_overwrite(outputs.report, log) { return "--report can't be one of the LOGs" }
-    if would_overwrite(outputs.journal, log) { return "--log can't be one of the LOGs" }
-
-    if may_create_target(outputs.report, log, folder)
-        or may_create_target(outputs.journal, log, folder) {
-      return "--report and --log can't be new files in FOLDER while a LOG links to a missing file"
-    }
-  }
-
-  none
-}
-
-// `entry` is none for standard output.
-fn entry_clash(entry: Path?, outputs: Outputs, folder: Path, logs: [Text]) -> LogLine? {
-  claim if succeeds and result is none and entry is some(output) {
-    would_overwrite(output, outputs.report) returned false
-      and would_overwrite(output, outputs.journal) returned false
-      and every name in logs {
-        would_overwrite(output, log_path(folder, name)) returned false
-      }
-  }
-
-  claim if succeeds and result is none and entry is none {
-    every name in logs { is_stdout(log_path(folder, name)) returned false }
-  }
-
-  file = entry else return stdout_clash(outputs, folder, logs)
-  if is_named_like_log(file) { return why_misnamed("--cabrillo", file, folder, logs) }
-  if is_dangling_link(file) { return "--cabrillo can't be a link to a missing file" }
-  if would_overwrite(file, outputs.report) { return "--cabrillo and --report have to differ" }
-  if would_overwrite(file, outputs.journal) { return "--cabrillo and --log have to differ" }
-  for name in logs {
-    log = log_path(folder, name)
-    if would_overwrite(file, log) { return "--cabrillo can't be one of the LOGs" }
-    if may_create_target(file, log, folder) {
-      return "--cabrillo can't be a new file in FOLDER while a LOG links to a missing file"
-    }
-  }
-
-  none
-}
-
-// The shell may have sent standard output to a file, as with `>> run.adi`.
-fn stdout_clash(outputs: Outputs, folder: Path, logs: [Text]) -> LogLine? {
-  if is_stdout(outputs.report) { return "--cabrillo and --report have to differ" }
-  if is_stdout(outputs.journal) { return "--cabrillo and --log have to differ" }
-  if logs.any(name => is_stdout(log_path(folder, name))) {
-    return "--cabrillo can't be one of the LOGs"
-  }
-
-  none
-}
-
-fn is_stdout(path: Path) -> Bool { io.is_same_file("/dev/stdout", path) }
-
-fn why_misnamed(option: LogLine, output: Path, folder: Path, logs: [Text]) -> LogLine {
-  is_log = logs.any(name => would_overwrite(output, log_path(folder, name)) catch _ { false })
-  if is_log {
-    "{option} can't be one of the LOGs"
-  } else {
-    "{option} can't be an .adi or .adif file"
-  }
+  any protect_logs(_, output) returned _ { identical(path, output) }
 }
 
 fn check_once(options: Options, outputs: Outputs) -> u8 {
@@ -192,7 +103,7 @@ fn check_once(options: Options, outputs: Outputs) -> u8 {
     )
   }
 
-  folder.protect_from(outputs.report)
+  protect_logs(folder, outputs.report)
   io.save(outputs.report, text)
   exit_code
 }
@@ -223,7 +134,7 @@ fn write_entry(options: Options, outputs: Outputs, folder: LogFolder, form: Form
     }
 
     if entry is some(file) {
-      folder.protect_from(file)
+      protect_logs(folder, file)
       io.save(file, text)
     } else {
       io.write_stdout(text)

@@ -5,6 +5,7 @@ import tasks
 import ./output/journal { Journal }
 import ./output/report { Stage }
 import ./output/screen { Screen }
+import ./paths/output_paths { Outputs, protect_logs }
 import ./rules/board { Board }
 import ./rules/contact { Flag }
 import ./watch/log_folder { LogFolder, is_log }
@@ -15,8 +16,6 @@ const screen_timeout = 2s
 
 // How soon a screen that's catching up gets its next turn.
 const screen_pause = 10ms
-
-pub data Outputs { journal: Path, report: Path }
 
 type Session {
   folder: LogFolder,
@@ -147,12 +146,12 @@ fn Session.save(edit self, stage: Stage) {
 }
 
 fn Session.save_journal(edit self) {
-  @folder.protect_from(@outputs.journal)
+  protect_logs(@folder, @outputs.journal)
   @journal.save(@outputs.journal)
 }
 
 fn Session.save_report(self, stage: Stage) {
   text = report.render(stage, @folder, @board, Clock.now())
-  @folder.protect_from(@outputs.report)
+  protect_logs(@folder, @outputs.report)
   io.save(@outputs.report, text)
 }

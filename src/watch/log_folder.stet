@@ -10,9 +10,6 @@ import unix
 import ../logs/adif
 import ../rules/contact { Contact, Flag }
 import ../rules/station
-import ./overlap {
-  has_log_ending, is_dangling_link, links_to_name_of, may_create_target, would_overwrite,
-}
 import ./position_log { Position, PositionLog, Reading }
 
 // A save is a burst of events. This lets most of them end before the file is read.
@@ -35,7 +32,7 @@ pub type LogFile {
 }
 
 pub type LogFolder {
-  path: Path,
+  pub readonly path: Path,
   extra_fields: List<Text>,  // what's read from each record for the Cabrillo entry
   pub readonly files: List<LogFile>,
   // The other files that are named like ADIF logs. Most are temporary copies, but the captain needs
@@ -99,48 +96,6 @@ pub fn LogFolder.warnings(self) -> List<Text> {
   }
 
   warnings
-}
-
-pub data LeadsToLog { output: Text }
-
-pub LeadsToLog is Shown {
-  fn text(self) -> LogLine {
-    "\"{system.unquoted_line(@output)}\": it may lead to one of the LOGs"
-  }
-}
-
-// Fails if writing to `output` now could change a log.
-pub fn LogFolder.protect_from(self, output: Path) {
-  claim if succeeds {
-    every file in @files {
-      would_overwrite(output, file.path_in(@path)) returned false
-        or would_overwrite(output, file.path_in(@path)) failed
-    }
-  }
-
-  // Nor may the output be a new file that a log's link could lead to.
-  claim if succeeds {
-    every file in @files {
-      may_create_target(output, file.path_in(@path), @path) returned false
-        or links_to_name_of(output, file.path_in(@path)) returned false
-    }
-  }
-
-  // Nor may it be a link that could lead to a log which isn't there yet.
-  claim if succeeds { is_dangling_link(output) returned false }
-
-  refusal = LeadsToLog { output: output.display() }
-  if is_dangling_link(output) { fail refusal }
-  for file in @files {
-    log = file.path_in(@path)
-
-    // A log that can't be looked up has its own warning, and mustn't hold up an unrelated output.
-    is_at_risk = (would_overwrite(output, log) or may_create_target(output, log, @path)) catch _ {
-      links_to_name_of(output, log)
-    }
-
-    if is_at_risk { fail refusal }
-  }
 }
 
 // Waits until there may be something for `refresh` to do, or the task is canceled.
@@ -281,9 +236,15 @@ fn LogFile.is_named(self, name: [u8]) -> Bool {
   system.decode_file_name(name) == @log.position.name
 }
 
+// A log that the captain didn't name is known by this alone.
+pub fn has_log_ending(name: [u8]) -> Bool {
+  lower = name.lower_ascii()
+  lower.ends_with(".adi") or lower.ends_with(".adif")
+}
+
 pub fn log_path(folder: Path, name: Str) -> Path { "{folder}/{name}" }
 
-fn LogFile.path_in(self, folder: Path) -> Path { log_path(folder, @log.position.name) }
+pub fn LogFile.path_in(self, folder: Path) -> Path { log_path(folder, @log.position.name) }
 
 // Later changes don't put the read off, so a log that never rests is still checked.
 fn LogFile.note_change(edit self, now: MonotonicTime, is_closed: Bool) {
