@@ -146,6 +146,20 @@ fn write_entry(options: Options, outputs: Outputs, folder: LogFolder, form: Form
   draft
 }
 
+// Of several mistakes, the entry's is reported, and then the other outputs'.
+fn path_mistake(options: Options, outputs: Outputs) -> LogLine? {
+  folder = options.folder.path()
+
+  // A path that can't be looked up is tried again with the entry, so that the report can say why.
+  in_entry = if options.cabrillo is some(entry) {
+    entry_clash(entry.path(), outputs, folder, options.logs) catch _ { none }
+  } else {
+    none
+  }
+
+  in_entry else clash(outputs, folder, options.logs) else logs_clash(folder, options.logs)
+}
+
 fn run(options: Options) -> u8 {
   claim before clash(_, checked, logs) {
     identical(checked, options.folder.path()) and logs == options.logs
@@ -165,18 +179,7 @@ fn run(options: Options) -> u8 {
 
   if not strays.is_empty() { return 1 }
 
-  // A path that can't be looked up is tried again with the entry, so that the report can say why.
-  if options.cabrillo is some(entry)
-      and (entry_clash(entry.path(), outputs, folder, options.logs) catch _ { none })
-        is some(mistake) {
-    return cli.report(cli.invalid("bandwatch", mistake))
-  }
-
-  if clash(outputs, folder, options.logs) is some(mistake) {
-    return cli.report(cli.invalid("bandwatch", mistake))
-  }
-
-  if logs_clash(folder, options.logs) is some(mistake) {
+  if path_mistake(options, outputs) is some(mistake) {
     return cli.report(cli.invalid("bandwatch", mistake))
   }
 

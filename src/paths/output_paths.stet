@@ -9,6 +9,13 @@ import ../watch/log_folder { LogFolder, has_log_ending, log_path }
 
 pub data Outputs { journal: Path, report: Path }
 
+// An output, and the option that names it. `file` is none for standard output.
+data Output { option: Text, file: Path? }
+
+fn Outputs.list(self) -> List<Output> {
+  [Output { option: "--report", file: @report }, Output { option: "--log", file: @journal }]
+}
+
 pub fn clash(outputs: Outputs, folder: Path, logs: [Text]) -> LogLine? {
   claim if succeeds and result is none {
     every name in logs {
@@ -17,33 +24,7 @@ pub fn clash(outputs: Outputs, folder: Path, logs: [Text]) -> LogLine? {
     }
   }
 
-  // These come first, so that a path which can't be looked up gets the same answer.
-  if is_named_like_log(outputs.report) {
-    return why_misnamed("--report", outputs.report, folder, logs)
-  }
-
-  if is_named_like_log(outputs.journal) {
-    return why_misnamed("--log", outputs.journal, folder, logs)
-  }
-
-  // Such a link could lead to a log that its position hasn't created yet.
-  if is_dangling_link(outputs.report) or is_dangling_link(outputs.journal) {
-    return "--report and --log can't be links to a missing file"
-  }
-
-  if would_overwrite(outputs.report, outputs.journal) { return "--report and --log have to differ" }
-  for name in logs {
-    log = log_path(folder, name)
-    if would_overwrite(outputs.report, log) { return "--report can't be one of the LOGs" }
-    if would_overwrite(outputs.journal, log) { return "--log can't be one of the LOGs" }
-
-    if may_create_target(outputs.report, log, folder)
-        or may_create_target(outputs.journal, log, folder) {
-      return "--report and --log can't be new files in FOLDER while a LOG links to a missing file"
-    }
-  }
-
-  none
+  first_clash(outputs.list(), [], folder, logs)
 }
 
 // `entry` is none for standard output.
@@ -60,42 +41,59 @@ pub fn entry_clash(entry: Path?, outputs: Outputs, folder: Path, logs: [Text]) -
     every name in logs { is_stdout(log_path(folder, name)) returned false }
   }
 
-  file = entry else return stdout_clash(outputs, folder, logs)
-  if is_named_like_log(file) { return why_misnamed("--cabrillo", file, folder, logs) }
-  if is_dangling_link(file) { return "--cabrillo can't be a link to a missing file" }
-  if would_overwrite(file, outputs.report) { return "--cabrillo and --report have to differ" }
-  if would_overwrite(file, outputs.journal) { return "--cabrillo and --log have to differ" }
+  first_clash([Output { option: "--cabrillo", file: entry }], outputs.list(), folder, logs)
+}
+
+// Returns the first mistake in `group`, whose outputs go through each check together. They're also
+// compared with the `others`, which aren't checked themselves.
+fn first_clash(group: [Output], others: [Output], folder: Path, logs: [Text]) -> LogLine? {
+  // This comes first, so that a path which can't be looked up gets the same answer.
+  for output in group {
+    if output.file is some(file) and is_named_like_log(file) {
+      is_log = logs.any(name => output.would_change(log_path(folder, name)) catch _ { false })
+      return cant_be([output], if is_log { "one of the LOGs" } else { "an .adi or .adif file" })
+    }
+  }
+
+  // Such a link could lead to a log that its position hasn't created yet.
+  if group.any(output => output.file is some(file) and is_dangling_link(file)) {
+    links = if group.size == 1 { "a link" } else { "links" }
+    return cant_be(group, "{links} to a missing file")
+  }
+
+  for i, output in group {
+    for other in group[i + 1..] + others {
+      if other.file is some(file) and output.would_change(file) {
+        return "{options_of([output, other])} have to differ"
+      }
+    }
+  }
+
   for name in logs {
     log = log_path(folder, name)
-    if would_overwrite(file, log) { return "--cabrillo can't be one of the LOGs" }
-    if may_create_target(file, log, folder) {
-      return "--cabrillo can't be a new file in FOLDER while a LOG links to a missing file"
+    for output in group {
+      if output.would_change(log) { return cant_be([output], "one of the LOGs") }
+    }
+
+    if group.any(output => output.file is some(file) and may_create_target(file, log, folder)) {
+      new_files = if group.size == 1 { "a new file" } else { "new files" }
+      return cant_be(group, "{new_files} in FOLDER while a LOG links to a missing file")
     }
   }
 
   none
 }
 
-// The shell may have sent standard output to a file, as with `>> run.adi`.
-fn stdout_clash(outputs: Outputs, folder: Path, logs: [Text]) -> LogLine? {
-  if is_stdout(outputs.report) { return "--cabrillo and --report have to differ" }
-  if is_stdout(outputs.journal) { return "--cabrillo and --log have to differ" }
-  if logs.any(name => is_stdout(log_path(folder, name))) {
-    return "--cabrillo can't be one of the LOGs"
-  }
-
-  none
+fn Output.would_change(self, other: Path) -> Bool {
+  if @file is some(file) { would_overwrite(file, other) } else { is_stdout(other) }
 }
 
-fn is_stdout(path: Path) -> Bool { io.is_same_file("/dev/stdout", path) }
+fn cant_be(outputs: [Output], what: Str) -> LogLine {
+  "{options_of(outputs)} can't be {system.unquoted_line(what)}"
+}
 
-fn why_misnamed(option: LogLine, output: Path, folder: Path, logs: [Text]) -> LogLine {
-  is_log = logs.any(name => would_overwrite(output, log_path(folder, name)) catch _ { false })
-  if is_log {
-    "{option} can't be one of the LOGs"
-  } else {
-    "{option} can't be an .adi or .adif file"
-  }
+fn options_of(outputs: [Output]) -> LogLine {
+  system.unquoted_line(outputs.map(output => output.option).join(" and "))
 }
 
 pub data LeadsToLog { output: Text }
@@ -153,6 +151,9 @@ fn would_overwrite(output: Path, other: Path) -> Bool {
 
   io.is_within(output, other) or io.is_same_file(output, other)
 }
+
+// The shell may have sent standard output to a file, as with `>> run.adi`.
+fn is_stdout(path: Path) -> Bool { io.is_same_file("/dev/stdout", path) }
 
 fn is_dangling_link(path: Path) -> Bool {
   io.stat(path) is none and io.stat_no_follow(path) is not none
