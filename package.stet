@@ -4,7 +4,7 @@ stet 55 sha384:26ddffcae810c9e652173bd82c143449b901fbec22662ef3d37be99e9c436ea6b
 limits src/main.stet
   may read $1, /dev/stdout
   may edit $--report or bandwatch-report.txt, $--log or bandwatch.log, $--cabrillo
-  only src/main, src/session, src/output/journal may use files except files.read
+  only src/once, src/session, src/output/journal may use files except files.read
 
 // Log parsing.
 folder src/logs trusted

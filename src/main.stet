@@ -7,14 +7,13 @@ import file_watch
 import io
 import sockets
 import system
+import ./once
 import ./options { Options }
-import ./output/cabrillo { Draft, Form, NoEntry }
-import ./output/report
+import ./output/errors { report_failure, usage_error }
 import ./paths/log_paths { leaves_folder, logs_clash }
 import ./paths/output_paths { Outputs, clash, entry_clash, protect_logs }
-import ./rules/board { Board }
 import ./session
-import ./watch/log_folder { LogFolder, log_path }
+import ./watch/log_folder { log_path }
 
 // Enough for the last saves to settle, and for the report to be written.
 const time_to_stop = 1m
@@ -69,81 +68,12 @@ claim before io.append_lines(path, _, _, _) {
 
 // A link may be made at any time, so each save compares its output with the logs afresh.
 
-claim before io.save(path, _, _) inside session.Session.save, check_once {
+claim before io.save(path, _, _) inside session.Session.save, once.run {
   any protect_logs(_, output) returned _ { identical(path, output) }
 }
 
 claim before io.append_lines(path, _, _, _) inside session.Session.save {
   any protect_logs(_, output) returned _ { identical(path, output) }
-}
-
-fn check_once(options: Options, outputs: Outputs) -> u8 {
-  claim if succeeds and write_entry failed { result == 1 }
-
-  // The flags are those of every contact that was read, whatever the contest's hours.
-  claim before Board.update(_, flags) {
-    any LogFolder.open(_, _, _) returned opened { flags == opened.flags() }
-  }
-
-  form = options.form()
-  fields = if form is some(asked) { asked.extra_fields() } else { List<Text>() }
-  folder = LogFolder.open(options.folder.path(), options.positions(), fields)
-  var board = Board.new(), exit_code: u8 = 0
-  _ = board.update(folder.flags())
-  var text = report.render(:final, folder, board, Clock.now())
-
-  // The entry comes first, so that the report can say what became of it.
-  if form is some(asked) {
-    text.add(
-      report.entry_sections(write_entry(options, outputs, folder, asked), asked.hours) catch e {
-        for reason in e.reasons { _ = report_failure(system.unquoted_line(reason)) }
-        exit_code = report_failure("no entry was written")
-        report.no_entry_section(e.reasons)
-      }
-    )
-  }
-
-  protect_logs(folder, outputs.report)
-  io.save(outputs.report, text)
-  exit_code
-}
-
-fn write_entry(options: Options, outputs: Outputs, folder: LogFolder, form: Form) -> Draft {
-  // Nothing is written but a whole entry.
-  claim before io.save(_, data, _) {
-    any cabrillo.compose(_, _) returned whole { data == whole.text().bytes }
-  }
-
-  claim before io.write_stdout(data) {
-    any cabrillo.compose(_, _) returned whole { data == whole.text().bytes }
-      and any entry_clash(checked, _, _, _) returned none { checked is none }
-  }
-
-  claim before entry_clash(_, _, path, logs) {
-    identical(path, options.folder.path()) and logs == options.logs
-  }
-
-  claim if succeeds { io.save returned _ or io.write_stdout returned _ }
-
-  draft = cabrillo.compose(folder, form)
-  text = draft.text()
-  entry = options.cabrillo?.path()
-  {
-    if entry_clash(entry, outputs, options.folder.path(), options.logs) is some(mistake) {
-      fail cli.invalid("bandwatch", mistake)
-    }
-
-    if entry is some(file) {
-      protect_logs(folder, file)
-      io.save(file, text)
-    } else {
-      io.write_stdout(text)
-    }
-  } catch e {
-    fail NoEntry { reasons: ["can't write the entry: {e}"] }
-  }
-
-  draft
 }
 
 // Of several mistakes, the entry's is reported, and then the other outputs'.
@@ -179,11 +109,9 @@ fn run(options: Options) -> u8 {
 
   if not strays.is_empty() { return 1 }
 
-  if path_mistake(options, outputs) is some(mistake) {
-    return cli.report(cli.invalid("bandwatch", mistake))
-  }
+  if path_mistake(options, outputs) is some(mistake) { return cli.report(usage_error(mistake)) }
 
-  if options.once { return check_once(options, outputs) }
+  if options.once { return once.run(options, outputs) }
 
   // A signal is how the contest ends, so it isn't passed on as the exit status.
   (exit_code, _) = sockets.until_signal([:int, :term, :hup], time_to_stop, () => {
@@ -193,8 +121,6 @@ fn run(options: Options) -> u8 {
 
   exit_code
 }
-
-fn report_failure(failure: LogLine) -> u8 { io.report(1, "bandwatch: {failure}") }
 
 // The library describes every - as input or output.
 fn print_help(lines: [LogLine]) -> u8 {
