@@ -6,12 +6,11 @@ import file_details
 import file_watch
 import io
 import sockets
-import system
 import ./once
 import ./options { Options }
-import ./output/errors { report_failure, usage_error }
-import ./paths/log_paths { leaves_folder, logs_clash }
-import ./paths/output_paths { Outputs, clash, entry_clash, protect_logs }
+import ./output/errors { report_failure }
+import ./paths/output_paths { clash, entry_clash, is_named_like_log, protect_logs }
+import ./paths/startup
 import ./session
 import ./watch/log_folder { log_path }
 
@@ -59,11 +58,11 @@ claim before io.append_lines(path, _, _, _) {
 // Nothing that's named like a log is ever written, whether or not it's one of the LOGs.
 
 claim before io.save(path, _, _) {
-  any output_paths.is_named_like_log(output) returned false { identical(path, output) }
+  any is_named_like_log(output) returned false { identical(path, output) }
 }
 
 claim before io.append_lines(path, _, _, _) {
-  any output_paths.is_named_like_log(output) returned false { identical(path, output) }
+  any is_named_like_log(output) returned false { identical(path, output) }
 }
 
 // A link may be made at any time, so each save compares its output with the logs afresh.
@@ -76,45 +75,18 @@ claim before io.append_lines(path, _, _, _) inside session.Session.save {
   any protect_logs(_, output) returned _ { identical(path, output) }
 }
 
-// Of several mistakes, the entry's is reported, and then the other outputs'.
-fn path_mistake(options: Options, outputs: Outputs) -> LogLine? {
-  folder = options.folder.path()
-
-  // A path that can't be looked up is tried again with the entry, so that the report can say why.
-  in_entry = if options.cabrillo is some(entry) {
-    entry_clash(entry.path(), outputs, folder, options.logs) catch _ { none }
-  } else {
-    none
-  }
-
-  in_entry else clash(outputs, folder, options.logs) else logs_clash(folder, options.logs)
-}
-
 fn run(options: Options) -> u8 {
   claim before clash(_, checked, logs) {
     identical(checked, options.folder.path()) and logs == options.logs
   }
 
-  folder = options.folder.path()
-  outputs = Outputs {
-    journal: options.log?.path() else "bandwatch.log",
-    report: options.report?.path() else "bandwatch-report.txt",
-  }
-
-  // This has to come before any log's link is followed. Other failures are left to `clash`.
-  strays = options.logs.filter(name => leaves_folder(folder, name) catch _ { false })
-  for name in strays {
-    _ = report_failure("{system.unquoted_line(name)}: its link leaves the folder")
-  }
-
-  if not strays.is_empty() { return 1 }
-
-  if path_mistake(options, outputs) is some(mistake) { return cli.report(usage_error(mistake)) }
-
+  outputs = options.outputs()
+  if startup.refuse_paths(options, outputs) is some(exit_code) { return exit_code }
   if options.once { return once.run(options, outputs) }
 
   // A signal is how the contest ends, so it isn't passed on as the exit status.
   (exit_code, _) = sockets.until_signal([:int, :term, :hup], time_to_stop, () => {
+    folder = options.folder.path()
     session.run(folder, options.positions(), outputs) catch e { return report_failure("{e}") }
     0
   })

@@ -3,6 +3,7 @@ import cli
 import time
 import unicode
 import ./output/cabrillo { Form }
+import ./paths/output_paths { Outputs }
 import ./rules/hours { Hours }
 import ./watch/position_log { Position }
 
@@ -86,6 +87,13 @@ pub fn Options.positions(self) -> List<Position> {
 fn length_for(log: Str, offsets: [Offset]) -> Duration {
   offset = offsets.first_where(offset => log_of(offset) == log) else return 0s
   length_of(offset) else panic("Options checks each length")
+}
+
+pub fn Options.outputs(self) -> Outputs {
+  Outputs {
+    journal: @log?.path() else "bandwatch.log",
+    report: @report?.path() else "bandwatch-report.txt",
+  }
 }
 
 pub type Callsign = Text where is_callsign(it), "has to be letters, digits and /"

@@ -139,7 +139,7 @@ pub fn protect_logs(folder: LogFolder, output: Path) {
   }
 }
 
-fn is_named_like_log(path: Path) -> Bool {
+pub fn is_named_like_log(path: Path) -> Bool {
   path.name() is some(name) and has_log_ending(name.bytes)
 }
 
