@@ -11,6 +11,7 @@ import ../logs/adif
 import ../rules/contact { Contact, Flag }
 import ../rules/station
 import ./position_log { Position, PositionLog, Reading }
+import ./saving { Writer }
 
 // A save is a burst of events. This lets most of them end before the file is read.
 const read_delay = 200ms
@@ -24,11 +25,8 @@ const closing_time = position_log.long_patience + 5s
 
 pub type LogFile {
   pub readonly log: PositionLog,
-  read_at: MonotonicTime?,     // when it next has to be read, if it does
-  last_stat: io.Stat? = none,  // from just before the last successful read
-  is_closed: Bool = false,     // whether its writer is known to be done
-  // Until when the last reading may be just the start of a save, even if it lost no contact.
-  saving_until: MonotonicTime? = none,
+  read_at: MonotonicTime?,  // when it next has to be read, if it does
+  writer: Writer = Writer.new(),
 }
 
 pub type LogFolder {
@@ -56,9 +54,6 @@ pub fn LogFolder.open(path: Path, positions: [Position], extra_fields: [Text] = 
   files = positions.map(position => LogFile { log: PositionLog.new(position), read_at: now })
   var folder = LogFolder { path, extra_fields, files, watch: none, sweep_at: now }
   _ = folder.refresh()
-
-  // No log has been seen to change yet.
-  for edit file in folder.files { file.saving_until = none }
   folder
 }
 
@@ -84,7 +79,7 @@ pub fn LogFolder.warnings(self) -> List<Text> {
   var warnings = List<Text>()
   for file in @files {
     warnings.extend(file.log.warnings)
-    if @stopped_at is some(time) and file.is_changing(time) {
+    if @stopped_at is some(time) and file.is_being_saved(time) {
       outcome = if file.log.is_in_doubt() {
         "an earlier version is checked"
       } else {
@@ -135,7 +130,9 @@ fn LogFolder.note(edit self, change: unix.Change) {
       :created | :written | :removed | :moved_away => if is_this_file {
         file.note_change(now, is_closed: false)
       }
-      :metadata_changed | :unreadable => if is_this_file { file.note_change(now, file.is_closed) }
+      :metadata_changed | :unreadable => if is_this_file {
+        file.note_change(now, file.writer.is_closed)
+      }
     }
   }
 }
@@ -185,7 +182,7 @@ fn LogFolder.sweep(edit self) {
 
     // A log that's missing or failing is tried again each time, and the read reports why.
     stat = io.stat(file.path_in(@path)) catch _ { none }
-    if stat is none or stat != file.last_stat { file.note_change(now, is_closed: false) }
+    if stat is none or stat != file.writer.last_stat { file.note_change(now, is_closed: false) }
   }
 }
 
@@ -214,23 +211,21 @@ pub fn LogFolder.stop(edit self) {
   loop {
     now = Clock.monotonic()
     _ = @refresh()
-    if now >= began + closing_time or not @files.any(file => file.is_changing(now)) {
+    if now >= began + closing_time or not @files.any(file => file.is_being_saved(now)) {
       @stopped_at = now
       return
     }
 
     // A save may go on at the last moment, so each log is read again when its time is up.
     for edit file in @files {
-      if file.saving_until is some(time) and now < time { file.read_by(time) }
+      if file.writer.may_resume_until(file.log) is some(time) and now < time { file.read_by(time) }
     }
 
     @wait()
   }
 }
 
-fn LogFile.is_changing(self, now: MonotonicTime) -> Bool {
-  @log.is_in_doubt() or (@saving_until is some(time) and now < time)
-}
+fn LogFile.is_being_saved(self, now: MonotonicTime) -> Bool { @writer.is_saving(@log, now) }
 
 fn LogFile.is_named(self, name: [u8]) -> Bool {
   system.decode_file_name(name) == @log.position.name
@@ -248,7 +243,7 @@ pub fn LogFile.path_in(self, folder: Path) -> Path { log_path(folder, @log.posit
 
 // Later changes don't put the read off, so a log that never rests is still checked.
 fn LogFile.note_change(edit self, now: MonotonicTime, is_closed: Bool) {
-  @is_closed = is_closed
+  @writer.note_change(is_closed)
   @read_by(now + read_delay)
 }
 
@@ -258,20 +253,8 @@ fn LogFile.read_by(edit self, time: MonotonicTime) { @read_at = min(@read_at els
 fn LogFile.reread(edit self, folder: Path, extra_fields: [Text]) -> Bool {
   (reading, stat) = read_log(@path_in(folder), extra_fields)
   now = Clock.monotonic()
-  if stat != @last_stat { @saving_until = now + position_log.long_patience }
-  if reading is not :parsed(_) or (@is_closed and position_log.is_whole(reading)) {
-    @saving_until = none
-  }
-
-  @last_stat = stat
-  verdict = @log.offer(reading, @is_closed, now)
-
-  // Linux doesn't say which program closed the log, so its writer may have only paused.
-  if @log.lost_at is some(time) {
-    until = time + position_log.long_patience
-    @saving_until = max(@saving_until else until, until)
-  }
-
+  @writer.note_reading(reading, stat, now)
+  verdict = @log.offer(reading, @writer.is_closed, now)
   @read_at = if verdict is :read_again_at(time) { time } else { none }
   verdict == :believed
 }

@@ -34,7 +34,7 @@ pub type PositionLog {
   // Each loss that has been seen, and none of whose contacts has been seen since. There may be
   // several, so that half of the next save doesn't restart the wait for a real deletion.
   doubts: List<Doubt> = [],
-  doubted: Set<Contact> = Set(),  // what the last reading had, if it's in doubt
+  last_found: Set<Contact> = Set(),  // the contacts that the last reading had, if it's in doubt
   // When a reading last lacked a contact that the one before it had, whether or not it was
   // believed.
   pub readonly lost_at: MonotonicTime? = none,
@@ -114,11 +114,11 @@ pub fn PositionLog.offer(
   contacts = @contacts_in(reading)
   found = Set.of(contacts)
   lost = Set.of(@contacts).difference(found)
-  is_new_loss = if @is_in_doubt() { not found.has_all(@doubted) } else { not lost.is_empty() }
+  is_new_loss = if @is_in_doubt() { not found.has_all(@last_found) } else { not lost.is_empty() }
   if is_new_loss { @lost_at = now }
 
   if not lost.is_empty() {
-    @doubted = found
+    @last_found = found
     @doubts.retain(doubt => lost.has_all(doubt.lost))
     since = @doubts.first_where(doubt => doubt.lost == lost)?.since else now
     @doubts.push_unique(Doubt { lost, since })
@@ -127,7 +127,7 @@ pub fn PositionLog.offer(
   }
 
   @doubts = []
-  @doubted = Set()
+  @last_found = Set()
   match reading {
     :parsed(parsed) => @extras = parsed.extras
     :missing => @extras = []
@@ -147,7 +147,7 @@ spec fn PositionLog.lost_in(self, reading: Reading) -> Set<Contact> {
 }
 
 spec fn PositionLog.last_read(self) -> Set<Contact> {
-  if @is_in_doubt() { @doubted } else { Set.of(@contacts) }
+  if @is_in_doubt() { @last_found } else { Set.of(@contacts) }
 }
 
 spec fn time_to_wait(reading: Reading, is_closed: Bool) -> Duration {
