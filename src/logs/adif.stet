@@ -4,7 +4,7 @@ pub module
 import time
 import unicode
 import ./band { Band }
-import ./entry { Entry }
+import ./qso { Qso }
 import ./extras { Extras, cuts_word }
 
 // The fields that the rules need. All others are skipped, unless they're asked for.
@@ -32,10 +32,10 @@ pub fn Fault.describe(self) -> Text {
 
 pub data BadRecord { number: Int, fault: Fault }
 
-// Every record of a file is in `entries` or `bad_records`, in the file's order.
+// Every record of a file is in `qsos` or `bad_records`, in the file's order.
 pub data Parsed {
-  entries: List<Entry> = [],
-  extras: List<Extras> = [],  // one for each entry
+  qsos: List<Qso> = [],
+  extras: List<Extras> = [],  // one for each QSO
   bad_records: List<BadRecord> = [],
   is_adif: Bool = false,  // whether the file has the end of a header or of a record
 }
@@ -46,7 +46,7 @@ pub fn Parsed.is_cut_short(self) -> Bool uses nothing {
     and bad.fault is :unfinished | :overrun
 }
 
-fn Parsed.record_count(self) -> Int { @entries.size + @bad_records.size }
+fn Parsed.record_count(self) -> Int { @qsos.size + @bad_records.size }
 
 pub fn parse(bytes: [u8], extra_fields: [Text] = []) -> Parsed uses nothing {
   var parsed = Parsed {}, at = 0
@@ -132,10 +132,10 @@ fn Parsed.read(edit self, bytes: [u8], extra_fields: [Text]) -> Bool {
 
 fn Parsed.add(edit self, record: Record) {
   // A record is either read or reported.
-  claim @entries.size + @bad_records.size == (old @entries).size + (old @bad_records).size + 1
+  claim @qsos.size + @bad_records.size == (old @qsos).size + (old @bad_records).size + 1
 
-  entry = record.entry() catch fault { return @reject(fault) }
-  @entries.push(entry)
+  qso = record.qso() catch fault { return @reject(fault) }
+  @qsos.push(qso)
   @extras.push(record.extras)
 }
 
@@ -265,7 +265,7 @@ fn Record.optional(self, field: Field) -> Str? {
 
 fn Record.required(self, field: Field) -> Str { @optional(field) else fail Fault.missing(field) }
 
-fn Record.entry(self) -> Entry {
+fn Record.qso(self) -> Qso {
   claim if @repeated is not none { fails }
 
   if @has_overrun { fail Fault.overrun }
@@ -274,7 +274,7 @@ fn Record.entry(self) -> Entry {
   call = @required(:call)
   date = parse_date(@required(:date)) else fail Fault.invalid(:date)
   time_on = parse_time(@required(:time_on)) else fail Fault.invalid(:time_on)
-  Entry.new(date.at(time_on), call, @band(), @required(:mode))
+  Qso.new(date.at(time_on), call, @band(), @required(:mode))
 }
 
 fn Record.band(self) -> Band {

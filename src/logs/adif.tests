@@ -8,9 +8,9 @@ const second = "<CALL:4>G4XY <QSO_DATE:8>20270109 <TIME_ON:6>235959 <BAND:3>40m 
 test "reads the records after a header" {
   parsed = parse("Made by <someone>, 1 < 2\n<ADIF_VER:5>3.1.4 <EOH>\n{first}{second}")
   expect parsed.bad_records.is_empty() and parsed.is_adif
-  expect parsed.entries == [
-    Entry.new(at("2027-01-09T12:00:00Z"), "K1ABC", :m20, "CW"),
-    Entry.new(at("2027-01-09T23:59:59Z"), "G4XY", :m40, "SSB"),
+  expect parsed.qsos == [
+    Qso.new(at("2027-01-09T12:00:00Z"), "K1ABC", :m20, "CW"),
+    Qso.new(at("2027-01-09T23:59:59Z"), "G4XY", :m40, "SSB"),
   ]
 }
 
@@ -35,7 +35,7 @@ test "FREQ gives each contest band from edge to edge, and no further" {
     for khz in [low_khz - 1, low_khz, high_khz, high_khz + 1] {
       mhz = "{khz / 1000}.{(khz % 1000).zero_pad(3)}"
       parsed = parse(first.replace("<BAND:3>20m", "<FREQ:{mhz.size}>{mhz}"))
-      expect (parsed.entries.first()?.band == band) == (low_khz <= khz <= high_khz)
+      expect (parsed.qsos.first()?.band == band) == (low_khz <= khz <= high_khz)
     }
   }
 }
@@ -65,13 +65,13 @@ test "a bad record is named, and the others are still read" {
   ]
   for (good, bad, fault) in cases {
     parsed = parse(second + first.replace(good, bad) + second)
-    expect parsed.entries.size == 2 and parsed.bad_records == [BadRecord { number: 2, fault }]
+    expect parsed.qsos.size == 2 and parsed.bad_records == [BadRecord { number: 2, fault }]
   }
 }
 
 test "a file that's cut inside a record gives the earlier ones, and says so" {
   parsed = parse(first + second[..each(1..second.size - 1)])
-  expect parsed.entries == parse(first).entries and parsed.is_cut_short()
+  expect parsed.qsos == parse(first).qsos and parsed.is_cut_short()
 }
 
 test "a length beyond the end of the file cuts it short" {
@@ -87,7 +87,7 @@ test "one damaged byte never loses a record in silence" (position: u16, byte: u8
   var bytes = copy (first + second).bytes
   bytes[Int(position) % bytes.size] = byte
   parsed = parse(bytes)
-  expect parsed.entries.size == 2 or not parsed.bad_records.is_empty()
+  expect parsed.qsos.size == 2 or not parsed.bad_records.is_empty()
 }
 
 // The test above seldom draws the few bytes that mean something, so each is tried in every place.
@@ -97,14 +97,14 @@ test "no byte of ADIF's own, in any place, loses a record in silence" {
       var bytes = copy (first + second).bytes
       bytes[position] = byte
       parsed = parse(bytes)
-      expect parsed.entries.size == 2 or not parsed.bad_records.is_empty()
+      expect parsed.qsos.size == 2 or not parsed.bad_records.is_empty()
     }
   }
 }
 
 test "a header that follows half of a record doesn't hide it" {
   parsed = parse(first.replace("<EOR>", "") + "Joined <ADIF_VER:5>3.1.4 <EOH>" + second)
-  expect parsed.entries == parse(second).entries
+  expect parsed.qsos == parse(second).qsos
   expect parsed.bad_records == [BadRecord { number: 1, fault: :unfinished }]
   expect not parsed.is_cut_short()
 }
@@ -117,26 +117,26 @@ test "logs that were joined whole are read as one" {
 test "a record with no field that can be read is reported, unless it's blank" {
   damaged = each("<CALL>W1AW <MODE>CW", "W1AW 20m CW", "\u{0}\u{0}")
   parsed = parse("{first}{damaged}<EOR>{second}")
-  expect parsed.entries.size == 2
+  expect parsed.qsos.size == 2
   expect parsed.bad_records == [BadRecord { number: 2, fault: :missing(:call) }]
   expect parse("<EOH> <eor>{first} \r\n<EOR>{second}") == parse(first + second)
 }
 
 test "a callsign that was cut off doesn't hide the record that's added next" {
   parsed = parse("<CALL:4>W1{first}{second}")
-  expect parsed.entries == parse(second).entries and parsed.bad_records.size == 1
+  expect parsed.qsos == parse(second).qsos and parsed.bad_records.size == 1
 }
 
 test "a length that's too long costs only its own record" {
   length = each(84, 9999)
   damaged = second.replace("<EOR>", "<COMMENT:{length}>thanks a lot <EOR>")
   parsed = parse(damaged + first + second)
-  expect parsed.entries == parse(first + second).entries and parsed.bad_records.size == 1
+  expect parsed.qsos == parse(first + second).qsos and parsed.bad_records.size == 1
 }
 
 test "a callsign that's corrected by hand, without its length, isn't read as the old one" {
   parsed = parse(first.replace("K1ABC", each("K1ABCD", "K1ABC/P")))
-  expect parsed.entries.is_empty()
+  expect parsed.qsos.is_empty()
   expect parsed.bad_records == [BadRecord { number: 1, fault: :invalid(:call) }]
 }
 
@@ -178,7 +178,7 @@ test "no needed field is believed if it stops inside a word" (field: Field, piec
   more = pieces.map(piece => piece.text).join("") + ending
   for taken in 0..more.size {
     parsed = parse(record_with(field, more, taken) + second)
-    expect parsed.entries == parse(second).entries
+    expect parsed.qsos == parse(second).qsos
     expect parsed.bad_records == [BadRecord { number: 1, fault: :invalid(field) }]
   }
 }
@@ -199,7 +199,7 @@ test "a needed field can't stop just before a single /" {
 test "records that a power cut turned to zeros are reported" {
   zeros = "\u{0}".repeat(first.size)
   parsed = parse(first + zeros + second + zeros)
-  expect parsed.entries == parse(first + second).entries
+  expect parsed.qsos == parse(first + second).qsos
   expect parsed.bad_records.map(bad => bad.number) == [2, 4] and parsed.is_cut_short()
 }
 
@@ -230,15 +230,15 @@ fn Layout.record(self, n: Int) -> Text {
 }
 
 // Expects no contact but those that were logged, and a warning if any of those is left out.
-fn expect_accounted_for(logged: [Entry], parsed: Parsed) {
-  expect parsed.entries.all(entry => logged.has(entry))
-  expect parsed.entries == logged or not parsed.bad_records.is_empty()
+fn expect_accounted_for(logged: [Qso], parsed: Parsed) {
+  expect parsed.qsos.all(qso => logged.has(qso))
+  expect parsed.qsos == logged or not parsed.bad_records.is_empty()
 }
 
 test "no length, on any field, makes up a contact, hides one or costs more than two" {
   layout = each(Layout.all)
   (damaged, later) = (layout.record(1), layout.record(2) + layout.record(3) + layout.record(4))
-  logged = parse(damaged + later).entries
+  logged = parse(damaged + later).qsos
   expect logged.size == 4
   for name in layout.names.words() {
     (ahead, some(field)) = damaged.cut_text("<{name}:") else panic("the record has each field")
@@ -246,7 +246,7 @@ test "no length, on any field, makes up a contact, hides one or costs more than 
     for length in 0..damaged.size * 5 {
       parsed = parse("{ahead}<{name}:{length}>{behind}{later}")
       expect_accounted_for(logged, parsed)
-      expect parsed.entries.last_items(2) == logged[2..]
+      expect parsed.qsos.last_items(2) == logged[2..]
     }
   }
 }
@@ -254,11 +254,11 @@ test "no length, on any field, makes up a contact, hides one or costs more than 
 test "a record that's cut off at any byte doesn't hide those that are added after it" {
   layout = each(Layout.all)
   (torn, later) = (layout.record(1), layout.record(2) + layout.record(3))
-  logged = parse(later).entries
+  logged = parse(later).qsos
   for kept in 0..torn.trim_end().size {
     parsed = parse(torn[..kept] + later)
     expect_accounted_for(logged, parsed)
-    expect parsed.entries.last() == logged.last()
+    expect parsed.qsos.last() == logged.last()
   }
 }
 
@@ -267,7 +267,7 @@ test "0x00 or 0xFF over any stretch of a log costs only the records it touches, 
   filler: u8 = each(0, 0xff)
   records = List.filled_by(3, n => layout.record(n))
   (log, size) = (records.join(""), records[0].size)
-  logged = parse(log).entries
+  logged = parse(log).qsos
   for length in [4, 20, size, size * 2] {
     for from in 0..=log.size - length {
       parsed = parse(concat([log[..from], List.filled(length, filler), log[from + length..]]))
@@ -279,8 +279,8 @@ test "0x00 or 0xFF over any stretch of a log costs only the records it touches, 
       }
 
       expect_accounted_for(logged, parsed)
-      for n, entry in logged {
-        if from >= (n + 1) * size or from + length <= n * size { expect parsed.entries.has(entry) }
+      for n, qso in logged {
+        if from >= (n + 1) * size or from + length <= n * size { expect parsed.qsos.has(qso) }
       }
     }
   }
@@ -302,7 +302,7 @@ test "each record in UTF-16 is reported by its number, and the rest are read" (a
   for n, added in all {
     log.extend(added.bytes(n))
     if added.utf16 is none {
-      expected.entries.extend(parse(added.layout.record(n)).entries)
+      expected.qsos.extend(parse(added.layout.record(n)).qsos)
       expected.extras.push(Extras.new())
     } else {
       expected.bad_records.push(BadRecord { number: n + 1, fault: :unfinished })
@@ -317,7 +317,7 @@ test "a record that turns to UTF-16 at any byte before its <EOR> is reported onc
   (damaged, later) = (layout.record(1), layout.record(2))
   for kept in 0..=damaged.size - "<EOR>\n".size {
     parsed = parse(concat([damaged[..kept], in_utf16(damaged[kept..], order), later]))
-    expect parsed.entries == parse(later).entries
+    expect parsed.qsos == parse(later).qsos
     expect parsed.bad_records == [BadRecord { number: 1, fault: :unfinished }]
   }
 }
@@ -364,14 +364,14 @@ table Twin | from: Str  | to: Str    | field: Field {
 test "a lost <EOR> is reported, even between two contacts with one station" {
   twin = each(Twin.all)
   parsed = parse(first.replace("<EOR>", "") + first.replace(twin.from, twin.to) + second)
-  expect parsed.entries == parse(second).entries
+  expect parsed.qsos == parse(second).qsos
   expect parsed.bad_records == [BadRecord { number: 1, fault: :repeated(twin.field) }]
 }
 
 test "a lost <EOR> is reported between two contacts that differ only in frequency" {
   on_20m = first.replace("<BAND:3>20m", "<FREQ:4>14.1")
   parsed = parse(on_20m.replace("<EOR>", "") + on_20m.replace("14.1", "21.1"))
-  expect parsed.entries.is_empty()
+  expect parsed.qsos.is_empty()
   expect parsed.bad_records == [BadRecord { number: 1, fault: :repeated(:frequency) }]
 }
 

@@ -1,4 +1,4 @@
-// The fields of a record that only the Cabrillo entry needs. They're kept apart from its Entry, so
+// The fields of a record that only the Cabrillo entry needs. They're kept apart from its Qso, so
 // that no flag can depend on them.
 pub module
 

@@ -5,7 +5,7 @@ const contact = "<CALL:5>K1ABC<QSO_DATE:8>20270109<TIME_ON:4>1200<BAND:3>20m<MOD
 // Returns the NAME of a record that ends with `fields`.
 fn name_in(fields: [u8]) -> Text {
   parsed = adif.parse(concat([contact, fields, "<EOR>"]), ["NAME"])
-  expect parsed.entries == adif.parse("{contact}<EOR>").entries and parsed.bad_records.is_empty()
+  expect parsed.qsos == adif.parse("{contact}<EOR>").qsos and parsed.bad_records.is_empty()
   copy parsed.extras[0].get("NAME")
 }
 
@@ -66,6 +66,6 @@ test "asking for fields changes no contact and no warning" (position: u16, byte:
   var log = copy "{contact}<NAME:3>Ann<EOR><NAME:3>Bob{contact}<EOR>".bytes
   log[Int(position) % log.size] = byte
   (plain, asked) = (adif.parse(log), adif.parse(log, ["NAME", "CALL"]))
-  expect asked.entries == plain.entries and asked.bad_records == plain.bad_records
-  expect asked.extras.size == asked.entries.size
+  expect asked.qsos == plain.qsos and asked.bad_records == plain.bad_records
+  expect asked.extras.size == asked.qsos.size
 }

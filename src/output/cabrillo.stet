@@ -139,11 +139,11 @@ fn contact_line(ruling: Ruling, extras: Extras, place: Int, form: Form) -> Text 
     }
   }
 
-  Contact { at, entry, .. } = ruling.contact
+  Contact { at, qso, .. } = ruling.contact
   var faults = List<Text>()
-  if entry.call.chars.any(char => char.is_space()) {
+  if qso.call.chars.any(char => char.is_space()) {
     faults.push("CALL has white space inside")
-  } else if has_control_char(entry.call) {
+  } else if has_control_char(qso.call) {
     faults.push("CALL has a control character")
   }
 
@@ -154,9 +154,9 @@ fn contact_line(ruling: Ruling, extras: Extras, place: Int, form: Form) -> Text 
   }
 
   tag = if ruling.is_kept() { "QSO" } else { "X-QSO" }
-  khz = entry.band.khz(extras.get("FREQ") catch _ { none })
-  "{tag}: {khz} {mode_code(entry.mode)} {wording.date_and_minute(at)} {form.call} {sent}"
-    + " {entry.call} {received} {place}"
+  khz = qso.band.khz(extras.get("FREQ") catch _ { none })
+  "{tag}: {khz} {mode_code(qso.mode)} {wording.date_and_minute(at)} {form.call} {sent}"
+    + " {qso.call} {received} {place}"
 }
 
 fn exchange(extras: Extras, fields: [Text], edit faults: List<Text>) -> Text {

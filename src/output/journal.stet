@@ -34,12 +34,12 @@ pub fn log_event(event: Event, number: Int) {
     ("position", "{flag.contact.position}"),
     ("at", "{wording.date_and_time(flag.contact.at)}"),
     ("call", "{wording.call(flag.contact)}"),
-    ("band", "{flag.contact.entry.band.label}"),
-    ("mode", "{flag.contact.entry.mode}"),
+    ("band", "{flag.contact.qso.band.label}"),
+    ("mode", "{flag.contact.qso.mode}"),
     ("cause_position", "{flag.cause.position}"),
     ("cause_at", "{wording.date_and_time(flag.cause.at)}"),
     ("cause_call", "{wording.call(flag.cause)}"),
-    ("cause_band", "{flag.cause.entry.band.label}"),
-    ("cause_mode", "{flag.cause.entry.mode}"),
+    ("cause_band", "{flag.cause.qso.band.label}"),
+    ("cause_mode", "{flag.cause.qso.mode}"),
   ])
 }

@@ -52,11 +52,11 @@ fn flags_table(board: Board) -> Text {
     rows.push([
       "{board.number_of(flag)}",
       wording.date_and_time(contact.at),
-      wording.time_of_day(contact.entry.logged_at),
+      wording.time_of_day(contact.qso.logged_at),
       contact.position,
       wording.call(contact),
-      contact.entry.band.label,
-      contact.entry.mode,
+      contact.qso.band.label,
+      contact.qso.mode,
       wording.problem(flag, wording.date_and_time),
     ])
   }
@@ -104,9 +104,9 @@ const contact_columns: List<Text> = ["Corrected time", "Logged as", "Position", 
 fn contact_cells(contact: Contact) -> List<Text> {
   [
     wording.date_and_time(contact.at),
-    wording.time_of_day(contact.entry.logged_at),
+    wording.time_of_day(contact.qso.logged_at),
     contact.position,
     wording.call(contact),
-    contact.entry.band.label,
+    contact.qso.band.label,
   ]
 }

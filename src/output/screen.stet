@@ -157,8 +157,8 @@ fn flag_row(flag: Flag, number: Int) -> List<Text> {
     wording.time_of_day(contact.at),
     contact.position,
     wording.call(contact),
-    contact.entry.band.label,
-    contact.entry.mode,
+    contact.qso.band.label,
+    contact.qso.mode,
     wording.problem(flag, wording.time_of_day),
   ]
 }

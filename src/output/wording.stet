@@ -21,13 +21,13 @@ internal fn clock(fast_by: Duration) -> Text {
 }
 
 internal fn call(contact: Contact) -> Text {
-  if contact.occurrence == 1 { return contact.entry.call }
-  "{contact.entry.call} (copy {contact.occurrence})"
+  if contact.occurrence == 1 { return contact.qso.call }
+  "{contact.qso.call} (copy {contact.occurrence})"
 }
 
 // What finds a contact in its logging program.
 internal fn as_logged(contact: Contact) -> Text {
-  "{contact.position}, {date_and_time(contact.entry.logged_at)}, {call(contact)}"
+  "{contact.position}, {date_and_time(contact.qso.logged_at)}, {call(contact)}"
 }
 
 // `write_time` is for the time of the flag's cause.
@@ -37,7 +37,7 @@ internal fn problem(flag: Flag, write_time: fn(Moment) -> Text) -> Text {
     :band_change => {
       seconds = (flag.contact.at - cause.at).seconds()
       stay = "{seconds / 60}:{(seconds % 60).zero_pad(2)}"
-      "left {cause.entry.band.label} after {stay}, arrived {write_time(cause.at)}"
+      "left {cause.qso.band.label} after {stay}, arrived {write_time(cause.at)}"
     }
     :duplicate => "duplicate of {cause.position} at {write_time(cause.at)}"
   }

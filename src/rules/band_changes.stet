@@ -5,7 +5,7 @@ internal const minimum_stay = 10m
 
 // The first contact counts, since the position arrives on a band with it.
 spec fn changes_band(contacts: [Contact], i: Int) -> Bool {
-  0 <= i < contacts.size and (i == 0 or contacts[i].entry.band != contacts[i - 1].entry.band)
+  0 <= i < contacts.size and (i == 0 or contacts[i].qso.band != contacts[i - 1].qso.band)
 }
 
 // The index of the last band change before contact i.
@@ -50,7 +50,7 @@ internal fn find(contacts: [Contact]) -> List<Flag> {
 
   // Nobody is blamed for staying on a band, or for leaving it after ten minutes.
   claim every flag in result {
-    flag.contact.entry.band != flag.cause.entry.band and flag.contact.at - flag.cause.at < 10m
+    flag.contact.qso.band != flag.cause.qso.band and flag.contact.at - flag.cause.at < 10m
   }
 
   if contacts.is_empty() { return [] }
@@ -59,7 +59,7 @@ internal fn find(contacts: [Contact]) -> List<Flag> {
   for i in 1..contacts.size {
     invariant arrived == last_change(contacts, i)
 
-    if contacts[i].entry.band == contacts[i - 1].entry.band { continue }
+    if contacts[i].qso.band == contacts[i - 1].qso.band { continue }
     if contacts[i].at - contacts[arrived].at < minimum_stay {
       flags.push(Flag { rule: :band_change, contact: contacts[i], cause: contacts[arrived] })
     }

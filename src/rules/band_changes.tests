@@ -1,11 +1,11 @@
+import logs/qso { Qso }
 import ../logs/band { Band }
-import ../logs/entry { Entry }
 
 // Returns the time of each flagged contact, and of its cause.
 fn flagged(log: [(Duration, Band)]) -> List<(Duration, Duration)> {
   start = Moment.epoch()
   contacts = log.map(((after, band)) => {
-    Contact { position: "run", at: start + after, entry: Entry.new(start, "K1ABC", band, "CW") }
+    Contact { position: "run", at: start + after, qso: Qso.new(start, "K1ABC", band, "CW") }
   })
 
   find(contacts).map(flag => (flag.contact.at - start, flag.cause.at - start))

@@ -1,12 +1,12 @@
-import ../logs/entry { Entry }
+import logs/qso { Qso }
 import ./contact { Contact }
 
 fn flag_on(call: Str) -> Flag {
-  entry = Entry.new(Moment.epoch(), call, :m20, "CW")
+  qso = Qso.new(Moment.epoch(), call, :m20, "CW")
   Flag {
     rule: :duplicate,
-    contact: Contact { position: "mult", at: Moment.epoch(), entry },
-    cause: Contact { position: "run", at: Moment.epoch(), entry },
+    contact: Contact { position: "mult", at: Moment.epoch(), qso },
+    cause: Contact { position: "run", at: Moment.epoch(), qso },
   }
 }
 

@@ -1,15 +1,15 @@
 // Contacts, and the flags that the rules put on them.
 pub module
 
-import ../logs/entry { Entry }
+import logs/qso { Qso }
 
 // A contact is known by what the rules read, and not by its place in a file. So it's still the same
 // contact after its log has been reordered or respelled, or another field has been edited.
 pub data Contact {
   position: Text,
   at: Moment,  // corrected for the position's clock
-  entry: Entry,
-  occurrence: Int = 1,  // tells apart entries that are exactly alike in one log, counting from 1
+  qso: Qso,
+  occurrence: Int = 1,  // tells apart QSOs that are exactly alike in one log, counting from 1
 }
 
 pub type Rule = band_change | duplicate

@@ -4,16 +4,16 @@ import ./contact { Contact, Flag }
 
 internal spec fn repeats(contact: Contact, earlier: Contact) -> Bool {
   contact.position != earlier.position
-    and contact.entry.call == earlier.entry.call
-    and contact.entry.band == earlier.entry.band
-    and contact.entry.mode == earlier.entry.mode
+    and contact.qso.call == earlier.qso.call
+    and contact.qso.band == earlier.qso.band
+    and contact.qso.mode == earlier.qso.mode
 }
 
 // What duplicates have in common.
 data Slot { call: Text, band: Band, mode: Text }
 
 fn slot_of(contact: Contact) -> Slot {
-  Slot { call: contact.entry.call, band: contact.entry.band, mode: contact.entry.mode }
+  Slot { call: contact.qso.call, band: contact.qso.band, mode: contact.qso.mode }
 }
 
 // Returns for each contact the index of the first one that it repeats, if there is one.

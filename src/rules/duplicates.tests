@@ -1,7 +1,7 @@
-import ../logs/entry { Entry }
+import logs/qso { Qso }
 
 fn made(position: Str, call: Str = "K1ABC", band: Band = :m20, mode: Str = "CW") -> Contact {
-  Contact { position, at: Moment.epoch(), entry: Entry.new(Moment.epoch(), call, band, mode) }
+  Contact { position, at: Moment.epoch(), qso: Qso.new(Moment.epoch(), call, band, mode) }
 }
 
 test "callsigns match whatever their case and surrounding spaces" {

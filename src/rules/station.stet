@@ -1,61 +1,56 @@
 // Applies both rules to the whole station.
 pub module
 
-import ../logs/entry { Entry }
+import logs/qso { Qso }
 import ./band_changes
 import ./contact { Contact, Flag, Ruling }
 import ./duplicates
 import ./hours { Hours }
 import ./strikes
 
-// Turns a position's entries into contacts. `fast_by` is negative for a clock that runs slow.
-pub fn contacts_of(position: Str, fast_by: Duration, entries: [Entry]) -> List<Contact> {
-  // Each entry becomes a contact, in the log's order and at its corrected time.
-  claim result.size == entries.size
-  claim every i in 0..entries.size {
+// Turns a position's QSOs into contacts. `fast_by` is negative for a clock that runs slow.
+pub fn contacts_of(position: Str, fast_by: Duration, qsos: [Qso]) -> List<Contact> {
+  // Each QSO becomes a contact, in the log's order and at its corrected time.
+  claim result.size == qsos.size
+  claim every i in 0..qsos.size {
     is_contact_for(result[i], position, fast_by)
-      and result[i].entry == entries[i]
-      and result[i].occurrence == entries[..i].count_of(entries[i]) + 1
+      and result[i].qso == qsos[i]
+      and result[i].occurrence == qsos[..i].count_of(qsos[i]) + 1
   }
 
-  // Which contacts there are depends only on how many times the log has each entry. So a contact
+  // Which contacts there are depends only on how many times the log has each QSO. So a contact
   // is still the same one after others are added, deleted or moved.
   claim every contact: Contact {
     result.has(contact)
       == (is_contact_for(contact, position, fast_by)
-        and 1 <= contact.occurrence <= entries.count_of(contact.entry))
+        and 1 <= contact.occurrence <= qsos.count_of(contact.qso))
   }
 
-  var contacts = List<Contact>(), seen = Map<Entry, Int>()
-  for done, entry in entries {
+  var contacts = List<Contact>(), seen = Map<Qso, Int>()
+  for done, qso in qsos {
     invariant contacts.size == done
-    invariant every other: Entry { (seen.get(other) else 0) == entries[..done].count_of(other) }
+    invariant every other: Qso { (seen.get(other) else 0) == qsos[..done].count_of(other) }
     invariant every i in 0..done {
       is_contact_for(contacts[i], position, fast_by)
-        and contacts[i].entry == entries[i]
-        and contacts[i].occurrence == entries[..i].count_of(entries[i]) + 1
+        and contacts[i].qso == qsos[i]
+        and contacts[i].occurrence == qsos[..i].count_of(qsos[i]) + 1
     }
 
     invariant every contact: Contact {
       contacts.has(contact)
         == (is_contact_for(contact, position, fast_by)
-          and 1 <= contact.occurrence <= entries[..done].count_of(contact.entry))
+          and 1 <= contact.occurrence <= qsos[..done].count_of(contact.qso))
     }
 
-    seen.increment(entry)
-    contacts.push(Contact {
-      position,
-      at: entry.logged_at - fast_by,
-      entry,
-      occurrence: seen[entry],
-    })
+    seen.increment(qso)
+    contacts.push(Contact { position, at: qso.logged_at - fast_by, qso, occurrence: seen[qso] })
   }
 
   contacts
 }
 
 spec fn is_contact_for(contact: Contact, position: Str, fast_by: Duration) -> Bool {
-  contact.position == position and contact.at == contact.entry.logged_at - fast_by
+  contact.position == position and contact.at == contact.qso.logged_at - fast_by
 }
 
 // The order in which the rules take contacts.

@@ -58,7 +58,7 @@ spec fn is_arrival(arrival: Contact?, contacts: [Contact]) -> Bool {
   some(contact) = arrival else return contacts.size == 0
   contacts.size > 0
     and contact == contacts[last_change(contacts, contacts.size)]
-    and contact.entry.band == contacts[contacts.size - 1].entry.band
+    and contact.qso.band == contacts[contacts.size - 1].qso.band
 }
 
 proof fn leaves_none_early(rulings: [Ruling], position: Str) {
@@ -118,7 +118,7 @@ internal fn decide(timeline: [Contact], hours: Hours) -> List<Ruling> {
     match arrivals.get(contact.position) {
       // The entry doesn't claim it, so it can't start a position's ten minutes.
       _ if hours.excludes(contact.at) => verdict = :outside
-      some(arrival) if arrival.entry.band == contact.entry.band => {}
+      some(arrival) if arrival.qso.band == contact.qso.band => {}
       some(arrival) if contact.at - arrival.at < minimum_stay => {
         verdict = :struck(arrival.at + minimum_stay)
       }

@@ -254,9 +254,9 @@ fn LogFile.reread(edit self, folder: Path, extra_fields: [Text]) -> Bool {
   (reading, stat) = read_log(@path_in(folder), extra_fields)
   now = Clock.monotonic()
   @writer.note_reading(reading, stat, now)
-  verdict = @log.offer(reading, @writer.is_closed, now)
-  @read_at = if verdict is :read_again_at(time) { time } else { none }
-  verdict == :believed
+  outcome = @log.offer(reading, @writer.is_closed, now)
+  @read_at = if outcome is :read_again_at(time) { time } else { none }
+  outcome == :believed
 }
 
 fn read_log(file: Path, extra_fields: [Text]) -> (Reading, io.Stat?) {

@@ -288,7 +288,7 @@ test "stopping warns of a correction in an open log that comes too late to be be
 const saved_calls = "K1ABC G4XY W1AW"
 
 fn LogFolder.calls(self) -> Text {
-  @files[0].log.contacts.map(contact => contact.entry.call).join(" ")
+  @files[0].log.contacts.map(contact => contact.qso.call).join(" ")
 }
 
 fn expect_earlier_version(folder: LogFolder) {

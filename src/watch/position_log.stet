@@ -49,7 +49,7 @@ pub fn PositionLog.new(position: Position) -> PositionLog { PositionLog { positi
 
 pub fn PositionLog.is_in_doubt(self) -> Bool { not @doubts.is_empty() }
 
-pub type Verdict = unchanged | believed | read_again_at(MonotonicTime)
+pub type OfferOutcome = unchanged | believed | read_again_at(MonotonicTime)
 
 // Takes on a reading, unless it's in doubt. `is_closed` says that its writer is known to be done.
 pub fn PositionLog.offer(
@@ -57,7 +57,7 @@ pub fn PositionLog.offer(
   reading: Reading,
   is_closed: Bool,
   now: MonotonicTime,
-) -> Verdict uses nothing {
+) -> OfferOutcome uses nothing {
   // No contact is dropped by the first reading that lacks it, or before its time is up.
   claim every contact in old @contacts {
     @contacts.has(contact) or any doubt in old @doubts {
@@ -157,11 +157,11 @@ spec fn time_to_wait(reading: Reading, is_closed: Bool) -> Duration {
 
 spec fn is_read_from(contacts: [Contact], reading: Reading, before: PositionLog) -> Bool {
   match reading {
-    :parsed(parsed) => contacts.size == parsed.entries.size and every i in 0..contacts.size {
-      contacts[i].entry == parsed.entries[i]
+    :parsed(parsed) => contacts.size == parsed.qsos.size and every i in 0..contacts.size {
+      contacts[i].qso == parsed.qsos[i]
         and contacts[i].position == before.position.name
-        and contacts[i].at == parsed.entries[i].logged_at - before.position.fast_by
-        and contacts[i].occurrence == parsed.entries[..i].count_of(parsed.entries[i]) + 1
+        and contacts[i].at == parsed.qsos[i].logged_at - before.position.fast_by
+        and contacts[i].occurrence == parsed.qsos[..i].count_of(parsed.qsos[i]) + 1
     }
     :missing => contacts.size == 0
     :unreadable(_) => contacts == before.contacts
@@ -172,7 +172,7 @@ fn PositionLog.contacts_in(self, reading: Reading) -> List<Contact> {
   claim is_read_from(result, reading, self)
 
   match reading {
-    :parsed(parsed) => station.contacts_of(@position.name, @position.fast_by, parsed.entries)
+    :parsed(parsed) => station.contacts_of(@position.name, @position.fast_by, parsed.qsos)
     :missing => []
     :unreadable(_) => @contacts  // A failed read doesn't show that any contact was deleted.
   }

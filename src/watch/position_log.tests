@@ -6,7 +6,7 @@ fn file(calls: Str, tail: Str = "") -> Reading {
   :parsed(adif.parse("<EOH>" + records.join("") + tail))
 }
 
-fn PositionLog.calls(self) -> Text { @contacts.map(contact => contact.entry.call).join(" ") }
+fn PositionLog.calls(self) -> Text { @contacts.map(contact => contact.qso.call).join(" ") }
 
 fn log_of(calls: Str, now: MonotonicTime) -> PositionLog {
   var log = PositionLog.new(Position { name: "run.adi" })
@@ -80,7 +80,7 @@ test "a corrected callsign, date, time, band or mode takes effect" {
   var log = log_of("A", now)
   expect log.offer(:parsed(corrected), true, now) == :read_again_at(now + 2s)
   expect log.offer(:parsed(corrected), true, now + 2s) == :believed
-  expect log.contacts.map(contact => contact.entry) == corrected.entries
+  expect log.contacts.map(contact => contact.qso) == corrected.qsos
 }
 
 test "a new order takes effect at once, since it settles ties" {

@@ -1,21 +1,22 @@
-// One contact, as a logging program recorded it.
+// A QSO is what a logging program recorded of one contact. It becomes a Contact once it has its
+// position and its corrected time.
 pub module
 
 import unicode
 import ./band { Band }
 
 // The callsign and the mode are kept in one spelling, so that == compares them as the rules do.
-pub type Entry {
+pub type Qso {
   pub readonly logged_at: Moment,  // by the position's own clock
   pub readonly call: Text,
   pub readonly band: Band,
   pub readonly mode: Text,
 }
 
-pub Entry is Equal
+pub Qso is Equal
 
-pub fn Entry.new(logged_at: Moment, call: Str, band: Band, mode: Str) -> Entry {
-  Entry { logged_at, call: canonical(call), band, mode: canonical_mode(mode) }
+pub fn Qso.new(logged_at: Moment, call: Str, band: Band, mode: Str) -> Qso {
+  Qso { logged_at, call: canonical(call), band, mode: canonical_mode(mode) }
 }
 
 fn canonical(text: Str) -> Text { unicode.upper(unicode.trim(text)) }
