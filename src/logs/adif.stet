@@ -4,18 +4,10 @@ pub module
 import time
 import unicode
 import ./band { Band }
+import ./extras { Extras }
+import ./field { Field, field_named }
+import ./lengths { has_wrong_length_or_lost_suffix, is_overrun }
 import ./qso { Qso }
-import ./extras { Extras, cuts_word }
-
-// The fields that the rules need. All others are skipped, unless they're asked for.
-pub table Field | tag: Str {
-  call          | "CALL"
-  date          | "QSO_DATE"
-  time_on       | "TIME_ON"
-  band          | "BAND"
-  frequency     | "FREQ"
-  mode          | "MODE"
-}
 
 // Why a record couldn't be read.
 pub type Fault = missing(Field) | invalid(Field) | repeated(Field) | overrun | unfinished
@@ -100,11 +92,7 @@ fn Parsed.read(edit self, bytes: [u8], extra_fields: [Text]) -> Bool {
   while next_token(bytes, edit at) is some(token) {
     match token {
       :field(name, value) => {
-        record.add(name, value)
-        if stops_mid_word(value, bytes[at..]) and field_named(name) is some(field) {
-          record.clipped.add(field)
-        }
-
+        record.add(name, value, bytes[at..])
         if extra_fields.first_where(each => name.equals_no_case_ascii(each)) is some(extra) {
           record.extras.add(extra, value, bytes[at..])
         }
@@ -178,49 +166,6 @@ fn next_token(bytes: [u8], edit at: Int) -> Token? {
   }
 }
 
-// Whether a value of `length` at the start of `rest` has run on into what was written after it.
-// A sound value may hold anything, so a tag inside it isn't enough to show that.
-fn is_overrun(rest: [u8], length: Int) -> Bool {
-  if not has_tag(rest, length, tag => is_needed(tag)) { return false }
-  if length > rest.size { return true }
-
-  following = rest[length..].trim_start()
-  if not following.is_empty() and not following.starts_with("<") { return true }
-
-  // It ends where a value could, so it's believed unless it would hide a whole contact.
-  has_tag(rest, length, tag => opens(tag, :call))
-    and has_tag(rest, length, tag => opens(tag, :time_on))
-}
-
-// Whether a tag that passes `test` begins in the first `length` bytes. It's given what follows the
-// <.
-fn has_tag(bytes: [u8], length: Int, test: fn([u8]) -> Bool) -> Bool {
-  for i, byte in bytes.first_items(length) {
-    if byte == '<' and test(bytes[i + 1..]) { return true }
-  }
-
-  false
-}
-
-fn is_needed(tag: [u8]) -> Bool {
-  tag.starts_with_no_case_ascii("EOR>") or Field.all.any(field => opens(tag, field))
-}
-
-fn opens(tag: [u8], field: Field) -> Bool {
-  tag.starts_with_no_case_ascii(field.tag) and tag.get(field.tag.size) == ':'
-}
-
-// Whether a value's length is too short for it, as after a correction by hand.
-fn stops_mid_word(value: [u8], rest: [u8]) -> Bool {
-  last = value.last() else return false
-  is_suffix = not last.is_space() and rest.starts_with("/") and not rest.starts_with("//")
-  is_suffix or cuts_word(value, rest)
-}
-
-fn field_named(name: [u8]) -> Field? {
-  Field.all.first_where(each => name.equals_no_case_ascii(each.tag))
-}
-
 // The fields that have been read since the last <EOR>.
 type Record {
   values: Map<Field, List<u8>> = Map(),
@@ -228,11 +173,12 @@ type Record {
   // Two different values mean that an <EOR> was lost, and that one contact would hide another.
   repeated: Field? = none,
   has_overrun: Bool = false,
-  clipped: Set<Field> = Set(),  // the fields of which only the start was read
+  wrong_lengths: Set<Field> = Set(),
   extras: Extras = Extras.new(),
 }
 
-fn Record.add(edit self, name: [u8], value: [u8]) {
+// `rest` is what follows the value in the file.
+fn Record.add(edit self, name: [u8], value: [u8], rest: [u8]) {
   // No value is replaced unnoticed, whichever field it's in.
   claim every field: Field {
     if (old @values).get(field) is some(earlier) {
@@ -250,15 +196,14 @@ fn Record.add(edit self, name: [u8], value: [u8]) {
   @is_begun = true
   field = field_named(name) else return
   if @values.get(field) is some(earlier) and earlier != value { @repeated = field }
+  if has_wrong_length_or_lost_suffix(value, rest) { @wrong_lengths.add(field) }
   @values[field] = copy value
 }
 
 // Returns none if the field is absent or blank.
 fn Record.optional(self, field: Field) -> Str? {
   value = try @values.get(field)
-
-  // A < is the start of the next tag, which a length that's too long has taken in.
-  if @clipped.has(field) or value.has('<') { fail Fault.invalid(field) }
+  if @wrong_lengths.has(field) { fail Fault.invalid(field) }
   text = unicode.trim(value.utf8() else fail Fault.invalid(field))
   if text.is_empty() { none } else { text }
 }

@@ -3,6 +3,7 @@
 pub module
 
 import unicode
+import ./lengths { has_wrong_length }
 
 // Why a field can't be used.
 pub table Flaw | description: Str {
@@ -30,21 +31,7 @@ internal fn Extras.add(edit self, name: Str, value: [u8], rest: [u8]) {
 
   edit field = @fields[at]
   if field.value != value { field.flaw = :repeated }
-
-  // A < is the start of the next tag, which a length that's too long has taken in.
-  if value.has('<') or cuts_word(value, rest) { field.flaw = :wrong_length }
-}
-
-// A word may have any character in it, as in EU-005 or José.
-internal fn cuts_word(value: [u8], rest: [u8]) -> Bool {
-  (some(last), some(next)) = (value.last(), rest.first()) else return false
-  if last.is_space() or next.is_space() or next == '<' { return false }
-  if rest.starts_with("//") { return false }  // Some programs begin a comment with //.
-  if next is 0x80..=0xbf { return true }      // It stops inside a character.
-
-  text = rest[..rest.find_or_end('<')].utf8_lossy()
-  (remainder, _) = unicode.split_prefix_where(text, char => not char.is_space())
-  remainder.chars.any(char => unicode.is_letter(char) or char.is_digit())
+  if has_wrong_length(value, rest) { field.flaw = :wrong_length }
 }
 
 // Returns the field's text, trimmed. `name` is spelled as it was when the log was parsed.
