@@ -1,3 +1,6 @@
+import time
+import ./band { Band }
+import ./field { Field }
 import ./samples { ByteOrder, in_utf16 }
 
 fn at(text: Str) -> Moment { time.parse(text) else panic("a test's time is invalid") }
