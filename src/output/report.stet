@@ -42,23 +42,13 @@ fn positions_table(folder: LogFolder, board: Board) -> Text {
   unicode.format_table(rows, [:left, :left, :right, :right])
 }
 
-// The time as it was logged is there for finding the contact in the logging program.
 fn flags_table(board: Board) -> Text {
-  var rows: List<List<Text>> = [
-    ["Flag", "Corrected time", "Logged as", "Position", "Call", "Band", "Mode", "Problem"],
-  ]
+  var rows: List<List<Text>> = [["Flag"] + contact_columns + ["Mode", "Problem"]]
   for flag in board.live {
-    contact = flag.contact
-    rows.push([
-      "{board.number_of(flag)}",
-      wording.date_and_time(contact.at),
-      wording.time_of_day(contact.qso.logged_at),
-      contact.position,
-      wording.call(contact),
-      contact.qso.band.label,
-      contact.qso.mode,
-      wording.problem(flag, wording.date_and_time),
-    ])
+    problem = wording.problem(flag, wording.date_and_time)
+    rows.push(
+      ["{board.number_of(flag)}"] + contact_cells(flag.contact) + [flag.contact.qso.mode, problem]
+    )
   }
 
   unicode.format_table(rows, [:right])
@@ -67,8 +57,10 @@ fn flags_table(board: Board) -> Text {
 // When an entry was asked for, the report ends with one of these two.
 
 pub fn entry_sections(draft: Draft, hours: Hours) -> Text {
-  struck = struck_section(draft.struck)
-  if hours.is_limited() { struck + outside_section(draft.outside) } else { struck }
+  struck_columns = contact_columns + ["Could change band from"]
+  struck = rulings_section("Struck from the entry", struck_columns, draft.struck)
+  if not hours.is_limited() { return struck }
+  struck + rulings_section("Outside the contest", contact_columns, draft.outside)
 }
 
 pub fn no_entry_section(reasons: [Text]) -> Text {
@@ -77,28 +69,21 @@ pub fn no_entry_section(reasons: [Text]) -> Text {
   text
 }
 
-fn struck_section(struck: [Ruling]) -> Text {
-  heading = "\nStruck from the entry: {struck.size}\n"
-  if struck.is_empty() { return heading }
+fn rulings_section(title: Str, columns: List<Text>, rulings: [Ruling]) -> Text {
+  heading = "\n{title}: {rulings.size}\n"
+  if rulings.is_empty() { return heading }
 
-  var rows: List<List<Text>> = [contact_columns + ["Could change band from"]]
-  for Ruling { contact, verdict } in struck {
-    :struck(held_until) = verdict else panic("the contact is struck")
-    rows.push(contact_cells(contact) + [wording.date_and_time(held_until)])
+  var rows: List<List<Text>> = [columns]
+  for Ruling { contact, verdict } in rulings {
+    var cells = contact_cells(contact)
+    if verdict is :struck(held_until) { cells.push(wording.date_and_time(held_until)) }
+    rows.push(cells)
   }
 
   heading + unicode.format_table(rows, [])
 }
 
-fn outside_section(outside: [Ruling]) -> Text {
-  heading = "\nOutside the contest: {outside.size}\n"
-  if outside.is_empty() { return heading }
-
-  var rows: List<List<Text>> = [contact_columns]
-  for ruling in outside { rows.push(contact_cells(ruling.contact)) }
-  heading + unicode.format_table(rows, [])
-}
-
+// The time as it was logged is there for finding the contact in the logging program.
 const contact_columns: List<Text> = ["Corrected time", "Logged as", "Position", "Call", "Band"]
 
 fn contact_cells(contact: Contact) -> List<Text> {
