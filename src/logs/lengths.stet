@@ -5,7 +5,7 @@
 import unicode
 import ./field { Field }
 
-internal fn has_wrong_length(value: [u8], rest: [u8]) -> Bool {
+internal inline fn has_wrong_length(value: [u8], rest: [u8]) -> Bool {
   // A < is the start of the next tag, which a length that's too long has taken in.
   value.has('<') or stops_mid_word(value, rest)
 }
@@ -28,8 +28,8 @@ fn stops_mid_word(value: [u8], rest: [u8]) -> Bool {
 }
 
 fn stops_before_slash(value: [u8], rest: [u8]) -> Bool {
-  last = value.last() else return false
-  not last.is_space() and rest.starts_with("/") and not rest.starts_with("//")
+  if rest.first() != '/' or rest.starts_with("//") { return false }
+  value.last() is some(last) and not last.is_space()
 }
 
 // Whether a value of `length` at the start of `rest` has run on into what was written after it.

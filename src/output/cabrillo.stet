@@ -21,9 +21,25 @@ pub fn Form.extra_fields(self) -> List<Text> { @sent + @received + ["FREQ"] }
 
 pub const own_tags: List<Text> = ["START-OF-LOG", "CALLSIGN", "QSO", "X-QSO", "END-OF-LOG"]
 
-pub data Draft { lines: List<Text>, struck: List<Ruling>, outside: List<Ruling> }
+pub data Draft {
+  opening_lines: List<Text>,
+  contact_lines: List<Text>,
+  struck: List<Ruling>,
+  outside: List<Ruling>,
+}
 
-pub fn Draft.text(self) -> Text { "{@lines.join("\n")}\n" }
+pub fn Draft.text(self) -> Text {
+  claim result.ends_with("END-OF-LOG:\n")
+
+  var text = "{@opening_lines.join("\n")}\n"
+  for line in @contact_lines {
+    text.add(line)
+    text.push('\n')
+  }
+
+  text.add("END-OF-LOG:\n")
+  text
+}
 
 pub data NoEntry { reasons: List<Text> } where not reasons.is_empty()
 
@@ -35,12 +51,13 @@ pub fn compose(folder: LogFolder, form: Form) -> Draft uses nothing {
   }
 
   claim if succeeds {
-    result.lines.size == form.headers.size + folder.contacts().size + 3
+    result.opening_lines == ["START-OF-LOG: 3.0", "CALLSIGN: {form.call}"] + form.headers
   }
 
+  claim if succeeds { result.contact_lines.size == folder.contacts().size }
   claim if succeeds {
     every i, ruling in station.rulings(folder.contacts(), form.hours) {
-      is_line_for(result.lines[2 + form.headers.size + i], ruling, folder, form)
+      is_line_for(result.contact_lines[i], ruling, folder, form)
     }
   }
 
@@ -57,31 +74,33 @@ pub fn compose(folder: LogFolder, form: Form) -> Draft uses nothing {
   // The station never claims a contact outside the contest.
   claim if succeeds {
     every i, ruling in station.rulings(folder.contacts(), form.hours) {
-      if form.hours.excludes(ruling.contact.at) {
-        result.lines[2 + form.headers.size + i].starts_with("X-QSO: ")
-      }
+      if form.hours.excludes(ruling.contact.at) { result.contact_lines[i].starts_with("X-QSO: ") }
     }
   }
 
-  sources = sources_in(folder)
   rulings = station.rulings(folder.contacts(), form.hours)
-  var reasons = folder.warnings()
-  var lines: List<Text> = ["START-OF-LOG: 3.0", "CALLSIGN: {form.call}"]
-  lines.extend(form.headers)
-  for done, ruling in rulings {
-    invariant if reasons.is_empty() {
-      folder.warnings().is_empty()
-        and lines.size == 2 + form.headers.size + done
-        and every i in 0..done {
-          is_line_for(lines[2 + form.headers.size + i], rulings[i], folder, form)
-        }
-    }
+  (contact_lines, unwritable) = lines_for(rulings, folder, form)
+  warnings = folder.warnings()
+  if not warnings.is_empty() or not unwritable.is_empty() {
+    fail NoEntry { reasons: warnings + unwritable }
+  }
 
-    invariant if reasons.is_empty() {
-      every i in 0..done {
-        if rulings[i].is_outside() { lines[2 + form.headers.size + i].starts_with("X-QSO: ") }
-      }
-    }
+  Draft {
+    opening_lines: ["START-OF-LOG: 3.0", "CALLSIGN: {form.call}"] + form.headers,
+    contact_lines,
+    struck: rulings.filter(ruling => ruling.is_struck()),
+    outside: rulings.filter(ruling => ruling.is_outside()),
+  }
+}
+
+// Returns the line of each contact that can be written, and the reasons why the others can't.
+fn lines_for(rulings: [Ruling], folder: LogFolder, form: Form) -> (List<Text>, List<Text>) {
+  claim if result.1.is_empty() { are_lines_for(result.0, rulings, folder, form) }
+
+  sources = sources_in(folder)
+  var lines = List<Text>(), reasons = List<Text>()
+  for done, ruling in rulings {
+    invariant if reasons.is_empty() { are_lines_for(lines, rulings[..done], folder, form) }
 
     Source { place, index } = sources[ruling.contact]
     line = contact_line(ruling, folder.files[place].log.extras[index], place, form) catch e {
@@ -92,12 +111,13 @@ pub fn compose(folder: LogFolder, form: Form) -> Draft uses nothing {
     lines.push(line)
   }
 
-  if not reasons.is_empty() { fail NoEntry { reasons } }
-  lines.push("END-OF-LOG:")
-  Draft {
-    lines,
-    struck: rulings.filter(ruling => ruling.is_struck()),
-    outside: rulings.filter(ruling => ruling.is_outside()),
+  (lines, reasons)
+}
+
+spec fn are_lines_for(lines: [Text], rulings: [Ruling], folder: LogFolder, form: Form) -> Bool {
+  lines.size == rulings.size and every i in 0..rulings.size {
+    is_line_for(lines[i], rulings[i], folder, form)
+      and (rulings[i].is_kept() or lines[i].starts_with("X-QSO: "))
   }
 }
 

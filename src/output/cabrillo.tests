@@ -30,29 +30,28 @@ test "the headers come in order, even with no contacts" {
 
 test "a contact's text is in capitals, with single spaces" {
   log = sprint_record(call: " k1a/p\n", name: "\tzoë\r\n\u{b}\u{85}\u{a0}\u{2028} ann ")
-  expect draft_of(log).lines[2] == "QSO: 14000 CW 2027-01-09 1200 W1AW 1 K1A/P ZOË ANN NY 0"
+  expect draft_of(log).contact_lines[0] == "QSO: 14000 CW 2027-01-09 1200 W1AW 1 K1A/P ZOË ANN NY 0"
 }
 
 test "each mode has its code" {
   modes = ["cw", "FM", "SSB", "usb", "LSB", "am", "rtty", "FT8", "PH", "RY"]
-  lines = draft_of(modes.map(mode => sprint_record(mode: mode)).join("")).lines
-  expect lines[2..12].map(line => line.words().list()[2]).join(" ")
-    == "CW FM PH PH PH PH RY DG DG DG"
+  lines = draft_of(modes.map(mode => sprint_record(mode: mode)).join("")).contact_lines
+  expect lines.map(line => line.words().list()[2]).join(" ") == "CW FM PH PH PH PH RY DG DG DG"
 }
 
 test "the time is corrected, and then its seconds are dropped" {
-  expect draft_of(sprint_record("000059"), 59s).lines[2].contains(" 2027-01-09 0000 ")
-  expect draft_of(sprint_record("000059"), 59.5s).lines[2].contains(" 2027-01-08 2359 ")
+  expect draft_of(sprint_record("000059"), 59s).contact_lines[0].contains(" 2027-01-09 0000 ")
+  expect draft_of(sprint_record("000059"), 59.5s).contact_lines[0].contains(" 2027-01-08 2359 ")
 }
 
 test "a FREQ with a wrong length gives the band's lower edge" {
-  expect draft_of("<FREQ:6>14.025{sprint_record()}").lines[2].starts_with("QSO: 14025 ")
-  expect draft_of("<FREQ:5>14.025{sprint_record()}").lines[2].starts_with("QSO: 14000 ")
+  expect draft_of("<FREQ:6>14.025{sprint_record()}").contact_lines[0].starts_with("QSO: 14025 ")
+  expect draft_of("<FREQ:5>14.025{sprint_record()}").contact_lines[0].starts_with("QSO: 14000 ")
 }
 
 test "contacts that differ only in their exchanges keep their own, in the log's order" {
   log = sprint_record("120100", name: "c") + sprint_record(name: "a") + sprint_record(name: "b")
-  expect draft_of(log).lines[2..5].map(line => line.words().list()[8]).join("") == "ABC"
+  expect draft_of(log).contact_lines.map(line => line.words().list()[8]).join("") == "ABC"
 }
 
 test "every reason is given, with the time as it was logged" {
@@ -75,7 +74,7 @@ test "every reason is given, with the time as it was logged" {
 
 test "a field may be in both exchanges, and is then one reason" {
   form = Form { ..plain_form, sent: ["NAME"], received: ["NAME"] }
-  expect draft_of(sprint_record(), form: form).lines[2].ends_with(" W1AW ANN K1A ANN 0")
+  expect draft_of(sprint_record(), form: form).contact_lines[0].ends_with(" W1AW ANN K1A ANN 0")
   expect reasons_for(sprint_record(name: ""), form: form).size == 1
 }
 
@@ -92,7 +91,7 @@ const from_noon = Form {
 test "a contact outside the contest keeps its place, and isn't claimed or struck" {
   draft = draft_of(sprint_record("120030") + sprint_record("120029"), 30s, from_noon)
   expect draft.struck.is_empty()
-    and draft.lines[2..4] == [
+    and draft.contact_lines == [
       "X-QSO: 14000 CW 2027-01-09 1159 W1AW 1 K1A ANN NY 0",
       "QSO: 14000 CW 2027-01-09 1200 W1AW 1 K1A ANN NY 0",
     ]
@@ -113,5 +112,7 @@ test "whatever a contact holds, it's on one line or there's no entry" (call: Tex
   }
 
   expect draft.text().lines().size == 4 and not draft.text().contains("  ")
-  expect draft.lines[2].chars.all(char => char == ' ' or (char > ' ' and not char.is_space()))
+  expect draft.contact_lines[0].chars.all(
+    char => char == ' ' or (char > ' ' and not char.is_space())
+  )
 }

@@ -45,10 +45,11 @@ fn positions_table(folder: LogFolder, board: Board) -> Text {
 fn flags_table(board: Board) -> Text {
   var rows: List<List<Text>> = [["Flag"] + contact_columns + ["Mode", "Problem"]]
   for flag in board.live {
-    problem = wording.problem(flag, wording.date_and_time)
-    rows.push(
-      ["{board.number_of(flag)}"] + contact_cells(flag.contact) + [flag.contact.qso.mode, problem]
-    )
+    var row = contact_cells(flag.contact)
+    row.insert(0, "{board.number_of(flag)}")
+    row.push(flag.contact.qso.mode)
+    row.push(wording.problem(flag, wording.date_and_time))
+    rows.push(row)
   }
 
   unicode.format_table(rows, [:right])
