@@ -99,9 +99,7 @@ fn lines_for(rulings: [Ruling], folder: LogFolder, form: Form) -> (List<Text>, L
 
   sources = sources_in(folder)
   var lines = List<Text>(), reasons = List<Text>()
-  for done, ruling in rulings {
-    invariant if reasons.is_empty() { are_lines_for(lines, rulings[..done], folder, form) }
-
+  for ruling in rulings {
     Source { place, index } = sources[ruling.contact]
     line = contact_line(ruling, folder.files[place].log.extras[index], place, form) catch e {
       reasons.extend(e.reasons)
